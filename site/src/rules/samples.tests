@@ -1,6 +1,9 @@
 // Short ways to write the values that tests need.
 import time { Date, TimeOfDay }
 import ./calendar
+import ./library { Library }
+import ./photos { Person, Photo }
+import ./places { Place }
 import ./spans { Instant, Span }
 
 fn date(text: Str) -> Date { Date.parse(text) else panic("that isn't a date") }
@@ -12,3 +15,13 @@ pub fn at(text: Str) -> Instant {
 }
 
 pub fn range(first: Str, last: Str) -> Span { calendar.days(date(first), date(last)) }
+
+pub fn shot(id: Int, time: Str, place: Place = :flat, people: [Person] = []) -> Photo {
+  Photo { id, taken: Span.at(at(time)), place, people }
+}
+
+pub fn scan(id: Int, first: Str, last: Str, place: Place = :flat, people: [Person] = []) -> Photo {
+  Photo { id, taken: range(first, last), place, people }
+}
+
+pub fn ids(photos: [Photo]) -> List<Int> { photos.map(photo => photo.id) }

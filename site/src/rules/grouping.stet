@@ -1,0 +1,64 @@
+// Cutting a roll of photos into occasions, and an occasion into stacks.
+import ./calendar { hour }
+import ./photos { Photo }
+
+const longest_pause_at_home = 4 * hour
+const longest_pause_away = 30 * hour
+const longest_pause_in_burst = 3
+
+pub type Group = occasion | stack
+
+// Whether a photo belongs in the same group as the one before it.
+pub fn continues(group: Group, earlier: Photo, later: Photo) -> Bool {
+  // A vague date must never pull a print into an occasion that it may not be from.
+  claim if result { earlier.is_print() == later.is_print() }
+
+  if earlier.is_print() or later.is_print() {
+    return group == :occasion and earlier.taken == later.taken and earlier.place == later.place
+  }
+
+  pause = later.taken.first - earlier.taken.first
+  match group {
+    :stack => earlier.place == later.place and pause <= longest_pause_in_burst
+    :occasion => {
+      longest_pause = if later.place.is_away { longest_pause_away } else { longest_pause_at_home }
+      earlier.place.is_near(later.place) and pause <= longest_pause
+    }
+  }
+}
+
+// Prints go after all the dated photos, so that one can't fall inside an occasion and cut it in
+// two.
+pub fn in_roll_order(photos: [Photo]) -> List<Photo> {
+  claim is_permutation(result, photos)
+
+  photos.sorted_by(it => (it.is_print(), it.taken.first, it.taken.last, Int(it.place), it.id))
+}
+
+pub spec fn has_no_gap(group: Group, run: [Photo]) -> Bool {
+  every i in 1..run.size { continues(group, run[i - 1], run[i]) }
+}
+
+// Cuts the roll at every gap, and nowhere else.
+pub fn cut(roll: [Photo], group: Group) -> List<List<Photo>> {
+  claim result.flat_map(run => run) == roll
+  claim every run in result { not run.is_empty() and has_no_gap(group, run) }
+  claim every i in 1..result.size {
+    not continues(group, result[i - 1][result[i - 1].size - 1], result[i][0])
+  }
+
+  var runs = List<List<Photo>>(), start = 0
+  for i, photo in roll {
+    invariant runs.flat_map(run => run) == roll[..start]
+    invariant start <= i and (i < roll.size or start == i) and has_no_gap(group, roll[start..i])
+    invariant if runs.last() is some(run) and start < roll.size {
+      not continues(group, run[run.size - 1], roll[start])
+    }
+
+    if i + 1 < roll.size and continues(group, photo, roll[i + 1]) { continue }
+    runs.push(roll[start..i + 1])
+    start = i + 1
+  }
+
+  runs
+}

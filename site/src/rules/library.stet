@@ -1,0 +1,58 @@
+// The photos, grouped. Other files can only read a Library, so nothing can regroup one.
+import ./grouping
+import ./photos { Photo, extent }
+import ./spans { Span }
+
+pub type Occasion { pub readonly photos: List<Photo>, pub readonly stacks: List<List<Photo>> }
+  claim not @photos.is_empty()
+  // Folding bursts into stacks neither loses a photo nor repeats one.
+  claim @stacks.flat_map(stack => stack) == @photos
+
+fn Occasion.new(photos: [Photo]) -> Occasion {
+  require not photos.is_empty()
+
+  Occasion { photos, stacks: grouping.cut(photos, :stack) }
+}
+
+// An occasion goes by the id of its first photo.
+pub fn Occasion.id(self) -> Int { @photos[0].id }
+
+pub fn Occasion.span(self) -> Span { extent(@photos) }
+
+pub fn Occasion.is_prints(self) -> Bool { @photos[0].is_print() }
+
+pub type Library {
+  pub readonly photos: List<Photo>,
+  pub readonly occasions: List<Occasion>,
+  pub readonly span: Span,
+}
+  // Every photo belongs to exactly one occasion: together they hold it as often as the library
+  // does.
+  claim every photo: Photo {
+    @occasions.sum(occasion => occasion.photos.count_of(photo)) == @photos.count_of(photo)
+  }
+  claim every photo in @photos { @span.has(photo.taken.first) and @span.has(photo.taken.last) }
+
+pub fn Library.new(photos: [Photo]) -> Library {
+  require not photos.is_empty()
+  claim result.photos == photos
+
+  runs = grouping.cut(grouping.in_roll_order(photos), :occasion)
+  var occasions = List<Occasion>()
+  for i, run in runs {
+    invariant every photo: Photo {
+      occasions.sum(it => it.photos.count_of(photo)) == runs[..i].flat_map(it => it).count_of(photo)
+    }
+
+    occasions.push(Occasion(run))
+  }
+
+  occasions.sort_by(occasion => occasion.span().middle())
+  Library { photos, occasions, span: extent(photos) }
+}
+
+pub fn Library.occasion(self, id: Int) -> read Occasion? {
+  @occasions.first_where(occasion => occasion.id() == id)
+}
+
+pub fn Library.photo(self, id: Int) -> read Photo? { @photos.first_where(photo => photo.id == id) }

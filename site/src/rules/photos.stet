@@ -1,0 +1,68 @@
+// The record that the library keeps for each picture.
+import ./places { Place }
+import ./spans { Span }
+
+pub table Person | label: Str {
+  dad            | "Dad"
+  ana            | "Ana"
+  maya           | "Maya"
+  theo           | "Theo"
+  rose           | "Rose"
+  joe            | "Joe"
+  priya          | "Priya"
+  biscuit        | "Biscuit"
+}
+
+// What's in a picture besides its people. The later a row comes, the more it says about the day.
+pub table Subject | label: Str {
+  snapshot        | "Snapshot"
+  ball            | "Kickabout"
+  picnic          | "Picnic"
+  kite            | "Kite flying"
+  sandcastle      | "Sandcastles"
+  sled            | "Sledding"
+  snowman         | "Snowman"
+  tent            | "Camping"
+  pumpkins        | "Pumpkins"
+  fireworks       | "Fireworks"
+  cake            | "Birthday cake"
+  christmas       | "Christmas tree"
+  basket          | "Dog basket"
+  cradle          | "New baby"
+  boxes           | "Cardboard boxes"
+  wedding         | "Wedding flowers"
+}
+
+// A camera knows the second when a photo was taken. A scanned print has only a range.
+pub data Photo {
+  key id: Int,
+  taken: Span,
+  place: Place,
+  people: List<Person>,
+  subject: Subject = :snapshot,
+  // The scene is drawn from this. The frames of a burst share one.
+  seed: u32 = 0,
+}
+
+pub fn Photo.is_print(self) -> Bool { @taken.first < @taken.last }
+
+// From the earliest that any of these could have been taken to the latest.
+pub fn extent(photos: [Photo]) -> Span {
+  require not photos.is_empty()
+  claim every photo in photos {
+    result.has(photo.taken.first) and result.has(photo.taken.last)
+  }
+
+  claim any photo in photos { photo.taken.first == result.first }
+  claim any photo in photos { photo.taken.last == result.last }
+
+  var span = photos[0].taken
+  for photo in photos {
+    span = Span {
+      first: min(span.first, photo.taken.first),
+      last: max(span.last, photo.taken.last),
+    }
+  }
+
+  span
+}
