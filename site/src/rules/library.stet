@@ -1,7 +1,7 @@
 // The photos, grouped. Other files can only read a Library, so nothing can regroup one.
 import ./grouping
 import ./photos { Photo, extent }
-import ./spans { Span }
+import ./spans { Instant, Span }
 
 pub type Occasion { pub readonly photos: List<Photo>, pub readonly stacks: List<List<Photo>> }
   claim not @photos.is_empty()
@@ -18,6 +18,16 @@ fn Occasion.new(photos: [Photo]) -> Occasion {
 pub fn Occasion.id(self) -> Int { @photos[0].id }
 
 pub fn Occasion.span(self) -> Span { extent(@photos) }
+
+// By this time the occasion had surely begun, even if its dates are vague.
+pub fn Occasion.latest_start(self) -> Instant {
+  @photos.map(photo => photo.taken.last).min() else panic("an occasion has photos")
+}
+
+// Until this time the occasion was surely not over.
+pub fn Occasion.earliest_end(self) -> Instant {
+  @photos.map(photo => photo.taken.first).max() else panic("an occasion has photos")
+}
 
 pub fn Occasion.is_prints(self) -> Bool { @photos[0].is_print() }
 

@@ -25,3 +25,23 @@ pub fn scan(id: Int, first: Str, last: Str, place: Place = :flat, people: [Perso
 }
 
 pub fn ids(photos: [Photo]) -> List<Int> { photos.map(photo => photo.id) }
+
+pub const the_move = 2
+pub const the_dog = 7
+
+pub fn small_library() -> Library {
+  Library([
+    shot(1, "2016-01-10 12:00:00", :flat, [:maya]),
+    shot(the_move, "2016-08-20 14:00:00", :house, [:ana]),
+    shot(3, "2016-08-20 15:00:00", :house, [:ana]),
+    shot(4, "2016-08-20 21:00:00", :house, [:ana, :maya]),
+    shot(5, "2018-02-28 12:00:00", :garden, [:maya]),
+    shot(6, "2018-07-01 12:00:00", :beach, [:maya]),
+    shot(the_dog, "2019-04-06 12:00:00", :house, [:biscuit]),
+    shot(8, "2019-04-06 13:00:00", :house, [:biscuit]),
+    shot(9, "2019-12-25 12:00:00", :house, [:maya, :biscuit]),
+    scan(10, "2016-01-01", "2016-11-30", :farm, [:rose]),
+    scan(11, "2016-01-01", "2016-12-01", :farm, [:rose]),
+    scan(12, "2019-02-28", "2019-10-31", :farm, [:rose]),
+  ])
+}

@@ -1,0 +1,94 @@
+// The things that someone may remember about a picture, and the dates that each one leaves.
+import ./calendar { Season, season_of }
+import ./library { Library, Occasion }
+import ./photos { Person, Photo, extent }
+import ./places { Place }
+import ./spans { Instant, Span, covers }
+
+pub const days_around = 60
+
+pub table Side | label: Str {
+  before       | "Before"
+  around       | "Around"
+  after        | "After"
+}
+
+// Where a memory lists several seasons or places, any one of them will do.
+pub type Memory =
+  | seasons(List<Season>)
+  | landmark(occasion: Int, side: Side)
+  | person(who: Person, is_there: Bool)
+  | places(List<Place>)
+
+// Whether the memory agrees with what's in the photo, whatever its date.
+pub fn Memory.suits(self, photo: Photo) -> Bool {
+  match self {
+    :seasons(_) | :landmark(_, _) => true
+    :person(who, is_there) => photo.people.has(who) == is_there
+    :places(places) => places.has(photo.place)
+  }
+}
+
+// An occasion of prints has no sure date, so a moment is after it if it could be after it.
+pub spec fn is_on_side(t: Instant, side: Side, occasion: Occasion) -> Bool {
+  margin = days_around * calendar.day
+  match side {
+    :before => every photo in occasion.photos { t < photo.taken.last }
+    :after => every photo in occasion.photos { t > photo.taken.first }
+    :around => occasion.span().first - margin <= t <= occasion.span().last + margin
+  }
+}
+
+// What the memory itself says about the date.
+pub spec fn Memory.allows(self, library: Library, t: Instant) -> Bool {
+  match self {
+    :seasons(seasons) => seasons.has(season_of(t))
+    :landmark(id, side) => {
+      occasion = library.occasion(id) else return true
+      is_on_side(t, side, occasion)
+    }
+    :person(_, _) | :places(_) => true
+  }
+}
+
+// A person or a place says something about the date too, since it's only in photos from a certain
+// time. That's what makes "with the dog" contradict "before the dog arrived".
+pub spec fn Memory.leaves(self, library: Library, t: Instant) -> Bool {
+  match self {
+    :seasons(_) | :landmark(_, _) => library.span.has(t) and @allows(library, t)
+    :person(_, _) | :places(_) => {
+      has_begun = any photo in library.photos { @suits(photo) and photo.taken.first <= t }
+      goes_on = any photo in library.photos { @suits(photo) and t <= photo.taken.last }
+      has_begun and goes_on
+    }
+  }
+}
+
+pub fn Memory.dates(self, library: Library) -> List<Span> {
+  claim every t: Instant { covers(result, t) == @leaves(library, t) }
+
+  match self {
+    :seasons(seasons) => calendar.in_seasons(library.span, seasons)
+    :landmark(id, side) => {
+      occasion = library.occasion(id) else return [library.span]
+      dates_on_side(library.span, side, occasion)
+    }
+    :person(_, _) | :places(_) => {
+      suited = library.photos.filter(photo => @suits(photo))
+      if suited.is_empty() { [] } else { [extent(suited)] }
+    }
+  }
+}
+
+fn dates_on_side(bounds: Span, side: Side, occasion: Occasion) -> List<Span> {
+  claim every t: Instant {
+    covers(result, t) == (bounds.has(t) and is_on_side(t, side, occasion))
+  }
+
+  margin = days_around * calendar.day
+  match side {
+    :before => bounds.between(bounds.first, occasion.latest_start() - 1)
+    :after => bounds.between(occasion.earliest_end() + 1, bounds.last)
+    :around => bounds.between(occasion.span().first - margin, occasion.span().last + margin)
+  }
+}

@@ -1,0 +1,72 @@
+// Narrowing the library by several memories at once.
+import ./library { Library, Occasion }
+import ./memories { Memory }
+import ./photos { Photo }
+import ./spans { Instant, Span, covers, intersect }
+
+// A photo could be the one if some moment in its range fits all of the memories together.
+spec fn could_be(photo: Photo, memories: [Memory], library: Library) -> Bool {
+  is_suited = every memory in memories { memory.suits(photo) }
+  is_suited and any t: Instant {
+    photo.taken.has(t) and every memory in memories { memory.allows(library, t) }
+  }
+}
+
+pub spec fn is_possible(t: Instant, memories: [Memory], library: Library) -> Bool {
+  library.span.has(t) and every memory in memories { memory.leaves(library, t) }
+}
+
+pub fn possible_dates(library: Library, memories: [Memory]) -> List<Span> {
+  claim every t: Instant { covers(result, t) == is_possible(t, memories, library) }
+
+  var dates: List<Span> = [library.span]
+  for i, memory in memories {
+    invariant every t: Instant { covers(dates, t) == is_possible(t, memories[..i], library) }
+
+    dates = intersect(dates, memory.dates(library))
+  }
+
+  dates
+}
+
+pub type Search { memories: List<Memory>, pub readonly dates: List<Span> }
+
+pub fn Search.new(library: Library, memories: [Memory]) -> Search {
+  claim every photo in library.photos { result.keeps(photo) == could_be(photo, memories, library) }
+
+  Search { memories, dates: possible_dates(library, memories) }
+}
+
+pub fn Search.keeps(self, photo: Photo) -> Bool {
+  photo.taken.touches(@dates) and @memories.all(memory => memory.suits(photo))
+}
+
+// What's left of one of an occasion's stacks, which has `size` photos in all.
+pub data Stack { size: Size, kept: List<Photo> }
+
+pub fn Search.sift(self, occasion: Occasion) -> List<Stack> {
+  // A search only hides photos. It never joins two stacks, splits one or moves a photo.
+  claim result.size == occasion.stacks.size
+  claim every i in 0..result.size {
+    result[i].kept == occasion.stacks[i].filter(photo => @keeps(photo))
+  }
+
+  occasion.stacks.map(stack => Stack {
+    size: stack.size,
+    kept: stack.filter(photo => @keeps(photo)),
+  })
+}
+
+// Whoever forgets a memory that he isn't sure of never loses a photo by it.
+pub proof fn forgetting_loses_nothing(library: Library, all: [Memory], fewer: [Memory]) {
+  require every memory in fewer { all.has(memory) }
+  claim every photo in library.photos {
+    if Search(library, all).keeps(photo) { Search(library, fewer).keeps(photo) }
+  }
+}
+
+// A photo that would be found if its date were known is still found when its date is vague.
+pub proof fn vagueness_loses_nothing(search: Search, photo: Photo, range: Span) {
+  require range.has(photo.taken.first) and range.has(photo.taken.last)
+  claim if search.keeps(photo) { search.keeps(Photo { ..photo, taken: range }) }
+}

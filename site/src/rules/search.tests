@@ -1,0 +1,61 @@
+import ./samples { ids, range, shot, small_library, the_dog, the_move }
+
+fn found(memories: [Memory]) -> List<Int> {
+  library = small_library()
+  search = Search(library, memories)
+  ids(library.photos.filter(photo => search.keeps(photo)))
+}
+
+expect found([]).size == 12
+
+test "one day of a print's range is enough, but that day has to fit every memory" {
+  // Print 10 has winter days and days after the move, but none that's both.
+  memories: List<Memory> = [
+    :seasons([:winter]),
+    :landmark(the_move, :after),
+    :landmark(the_dog, :before),
+  ]
+  expect found(memories) == [5, 11, 12]
+  expect possible_dates(small_library(), memories) == [
+    range("2016-12-01", "2017-02-28"),
+    range("2017-12-01", "2018-02-28"),
+    range("2018-12-01", "2019-02-28"),
+  ]
+}
+
+test "before and after leave out the occasion itself, but not the rest of its day" {
+  expect found([:landmark(the_move, :after)]) == [4, 5, 6, 7, 8, 9, 10, 11, 12]
+  expect found([:landmark(the_move, :before)]) == [1, 10, 11]
+}
+
+test "around reaches sixty days each way" {
+  expect found([:landmark(the_dog, :around)]) == [7, 8, 12]
+  expect possible_dates(small_library(), [:landmark(the_dog, :around)])
+    == [Span { first: samples.at("2019-02-05 12:00:00"), last: samples.at("2019-06-05 13:00:00") }]
+}
+
+test "a landmark that's a print keeps whatever could be on that side of it" {
+  expect found([:landmark(12, :after)]) == [7, 8, 9, 12]
+  expect found([:landmark(10, :before)]) == [1, 2, 3, 4, 10, 11]
+}
+
+test "every person has to fit, and any one of the places" {
+  expect found([:person(:maya, true), :person(:ana, true)]) == [4]
+  expect found([:person(:maya, true), :person(:biscuit, false)]) == [1, 4, 5, 6]
+  expect found([:places([:beach, :garden])]) == [5, 6]
+}
+
+test "a memory of an occasion that isn't in the library rules nothing out" {
+  expect found([:landmark(99, :before)]).size == 12
+}
+
+test "hiding the middle of a burst doesn't split its stack" {
+  library = Library([
+    shot(1, "2015-07-01 10:00:00", :flat, [:maya]),
+    shot(2, "2015-07-01 10:00:03"),
+    shot(3, "2015-07-01 10:00:06", :flat, [:maya]),
+  ])
+
+  stacks = Search(library, [:person(:maya, true)]).sift(library.occasions[0])
+  expect stacks.map(stack => (stack.size, ids(stack.kept))) == [(3, [1, 3])]
+}
