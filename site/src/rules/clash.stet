@@ -1,0 +1,50 @@
+// Finding the memories that contradict each other.
+import ./library { Library }
+import ./memories { Memory }
+import ./search { is_possible, possible_dates }
+import ./spans { Instant }
+
+spec fn can_all_be_right(memories: [Memory], library: Library) -> Bool {
+  any t: Instant { is_possible(t, memories, library) }
+}
+
+fn leave_a_date(library: Library, memories: [Memory]) -> Bool {
+  claim result == can_all_be_right(memories, library)
+
+  dates = possible_dates(library, memories)
+  prove if dates.first() is some(span) { spans.covers(dates, span.first) }
+  not dates.is_empty()
+}
+
+pub fn without(memories: [Memory], dropped: Memory) -> List<Memory> {
+  memories.filter(memory => memory != dropped)
+}
+
+// Returns memories that can't all be right, or none if some date fits them all.
+pub fn find(library: Library, memories: [Memory]) -> List<Memory>? {
+  claim (result is none) == can_all_be_right(memories, library)
+  claim if result is some(named) {
+    not can_all_be_right(named, library) and every memory in named { memories.has(memory) }
+  }
+
+  // No innocent memory is blamed: without any one of those named, the others leave a date.
+  claim if result is some(named) {
+    every memory in named { can_all_be_right(without(named, memory), library) }
+  }
+
+  if leave_a_date(library, memories) { return none }
+
+  var named: List<Memory> = memories
+  for i, suspect in memories {
+    invariant not can_all_be_right(named, library)
+    invariant every memory in named { memories.has(memory) }
+    invariant every memory in memories[..i] {
+      if named.has(memory) { can_all_be_right(without(named, memory), library) }
+    }
+
+    others = without(named, suspect)
+    if not leave_a_date(library, others) { named = others }
+  }
+
+  named
+}

@@ -1,0 +1,33 @@
+import ./samples { small_library, the_dog, the_move }
+
+fn named(memories: [Memory]) -> List<Memory>? { find(small_library(), memories) }
+
+expect named([]) is none
+
+test "landmarks in the wrong order are named, and the other memories aren't" {
+  expect named([
+    :seasons([:winter]),
+    :landmark(the_move, :before),
+    :person(:maya, true),
+    :landmark(the_dog, :after),
+  ]) == some([:landmark(the_move, :before), :landmark(the_dog, :after)])
+}
+
+test "three memories are named when any two of them could be right" {
+  memories: List<Memory> = [
+    :landmark(the_dog, :around),
+    :landmark(12, :after),
+    :seasons([:winter]),
+    :person(:biscuit, true),
+  ]
+  expect named(memories) == some([memories[0], memories[2], memories[3]])
+}
+
+test "the dog can't be in a picture from before he came" {
+  memories: List<Memory> = [:person(:biscuit, true), :landmark(the_dog, :before)]
+  expect named(memories) == some(memories)
+}
+
+test "memories that leave dates don't clash, even if no photo fits them" {
+  expect named([:person(:biscuit, true), :seasons([:summer])]) is none
+}
