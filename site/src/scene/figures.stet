@@ -57,11 +57,11 @@ view Body(person: Person, pose: Pose) {
         <path
           d="M0 0V{if is_warm { 5 } else { 13 }}"
           stroke-width="4"
-          stroke="hsl({pose.hue} 52% {lightness - 6}%)"
+          stroke="hsl({pose.hue} 40% {lightness - 6}%)"
         />
       </g>
     }
-    <g fill="hsl({pose.hue} 56% {lightness}%)">
+    <g fill="hsl({pose.hue} 44% {lightness}%)">
       <rect x="-7" y="-40" width="14" height="24" rx="4.5"/>
       if is_bride {
         <path d="M-6 -27h12L13 0H-13z"/>

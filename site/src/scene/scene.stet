@@ -1,13 +1,15 @@
 // A photo, drawn from its record on a stage of 160 by 120.
 import ../family/story
 import ../rules/photos { Person, Photo }
+import ./backdrops { Backdrop }
 import ./figures { Figure, Head, Pose }
 import ./look { Look }
-import ./nature { Flurry, Ground, Hills, Sky }
+import ./nature { Flurry }
+import ./props { Prop }
 
 pub view Scene(photo: Photo) {
   look = Look.of(photo)
-  is_indoors = photo.place is :flat | :house
+  is_indoors = backdrops.is_indoors(photo.place)
   is_mirrored = look.roll(0, 0.0, 1.0) < 0.5
 
   <svg
@@ -17,7 +19,8 @@ pub view Scene(photo: Photo) {
     aria-hidden="true"
   >
     <g transform={if is_mirrored { "matrix(-1 0 0 1 160 0)" } else { "scale(1)" }}>
-      <Sky look={look}/><Hills look={look}/><Ground look={look}/>
+      <Backdrop place={photo.place} look={look}/>
+      <Prop subject={photo.subject} look={look}/>
       for i, person in photo.people key person {
         <g transform="translate({standing_place(photo, i)} {106 + Int(person) % 4 * 2})">
           age = story.age_in_years(person, photo.taken.middle())
