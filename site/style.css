@@ -1,6 +1,50 @@
 @import "stet/look";
 
-/* The build works out the page's colors from this one. `stet doc PAGE-PARTS.look` has the other settings, and the classes. */
-@palette { color: #2a5bd7 }
+@palette { color: #b4532a; gray: warm }
 
-.sampler { display: grid; grid-template-columns: repeat(6, 1fr); gap: 6px }
+:root {
+  --font-heading: "Iowan Old Style", "Palatino Linotype", Georgia, "Liberation Serif", serif;
+  --page: light-dark(#fbf7f0, #1b1816);
+  --panel: light-dark(#f3ebdd, #241f1b);
+  --photo-paper: light-dark(#fff, #ddd5c8);
+  --photo-shadow: 0 1px 3px #3a281450;
+}
+
+body { background: var(--page) }
+
+.app { display: grid; grid-template-columns: 21rem minmax(0, 1fr); min-height: 100dvh }
+
+.app > aside {
+  position: sticky;
+  top: 0;
+  display: grid;
+  grid-template-columns: minmax(0, 1fr);
+  align-content: start;
+  gap: 1.25rem;
+  height: 100dvh;
+  overflow-y: auto;
+  padding: 1.4rem 1.25rem;
+  border-right: 1px solid var(--border);
+  background: var(--panel);
+}
+
+.app > main {
+  display: grid;
+  grid-template-columns: minmax(0, 1fr);
+  align-content: start;
+  gap: 1rem;
+  padding: 1.4rem 1.75rem;
+}
+
+h1 { margin: 0; font-size: 1.7rem }
+
+.tiles { display: grid; grid-template-columns: repeat(auto-fill, minmax(9rem, 1fr)); gap: .8rem; align-items: start }
+.scene { display: block; width: 100%; height: auto; aspect-ratio: 4 / 3 }
+.scene.print { filter: sepia(.65) contrast(.9) }
+
+@media (max-width: 50rem) {
+  .app { display: block }
+  .app > aside { position: static; height: auto; padding: 1rem; border-right: 0 }
+  .app > main { padding: 1rem }
+  .tiles { grid-template-columns: repeat(auto-fill, minmax(6.5rem, 1fr)); gap: .6rem }
+}

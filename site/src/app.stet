@@ -1,8 +1,12 @@
-import ./album
-import ./scene/scene { Scene }
+import ./views/occasions { Occasions }
 
 view Page() {
-  <main class="sampler">
-    for i in 0..48 { <Scene photo={album.library.photos[i * 121]}/> }
-  </main>
+  <div class="app">
+    <aside>
+      <h1>"Find That Old Photo"</h1>
+    </aside>
+    <main>
+      <Occasions/>
+    </main>
+  </div>
 }

@@ -29,6 +29,11 @@ pub fn Occasion.earliest_end(self) -> Instant {
   @photos.map(photo => photo.taken.first).max() else panic("an occasion has photos")
 }
 
+// The first photo of the subject that says the most about the day.
+pub fn Occasion.cover(self) -> read Photo {
+  @photos.min_by(photo => -Int(photo.subject)) else panic("an occasion has photos")
+}
+
 pub fn Occasion.is_prints(self) -> Bool { @photos[0].is_print() }
 
 pub type Library {

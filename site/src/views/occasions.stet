@@ -1,0 +1,36 @@
+// The list of occasions, a page at a time.
+import icons { Icon }
+import ../browsing
+import ../rules/captions
+import ../rules/library { Occasion }
+import ./tile { Tile }
+
+pub view Occasions() {
+  <ol class="occasions">
+    for occasion in browsing.shown key occasion.id() { <OccasionRow occasion={occasion}/> }
+  </ol>
+  <nav class="pager" aria-label="Pages">
+    <button disabled={browsing.start == 0} on.click={browsing.show_earlier()}>
+      <Icon name={icons.arrow_left}/>"Earlier"
+    </button>
+    <span>"Occasions {browsing.start + 1}–{browsing.end} of {browsing.total}"</span>
+    <button disabled={browsing.end == browsing.total} on.click={browsing.show_later()}>
+      "Later"<Icon name={icons.arrow_right}/>
+    </button>
+  </nav>
+}
+
+view OccasionRow(occasion: Occasion) {
+  <li class="occasion">
+    <header>
+      <p class="date">{captions.occasion_date(occasion)}</p>
+      <h3>{captions.occasion_title(occasion)}</h3>
+      <p class="share muted">{occasion.photos.size.with_noun("photo", "photos")}</p>
+    </header>
+    <div class="tiles">
+      for stack in occasion.stacks key stack[0].id {
+        <Tile photo={stack[0]} frames={stack.size}/>
+      }
+    </div>
+  </li>
+}

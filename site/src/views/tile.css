@@ -1,0 +1,28 @@
+.tile { position: relative; isolation: isolate }
+
+.picture, .stacked::before, .stacked::after {
+  border-radius: 3px;
+  background: var(--photo-paper);
+  box-shadow: var(--photo-shadow);
+}
+
+.picture { display: block; width: 100%; padding: 3px; transition: scale .15s }
+.stacked::before, .stacked::after { content: ""; position: absolute; inset: 0; z-index: -1; rotate: 4deg }
+.stacked::after { rotate: -3deg }
+.scanned .picture { padding: 7px; background: #f6ecd6; rotate: -1.2deg }
+.scanned:nth-child(even) .picture { rotate: 1deg }
+
+.tag {
+  position: absolute;
+  top: .45rem;
+  left: .45rem;
+  display: flex;
+  align-items: center;
+  gap: .25rem;
+  padding: .05rem .45rem;
+  border-radius: 1rem;
+  background: #2b211acc;
+  color: #fff;
+  font-size: .72rem;
+  pointer-events: none;
+}
