@@ -1,4 +1,5 @@
 // The things that someone may remember about a picture, and the dates that each one leaves.
+import json { Json }
 import ./calendar { Season, season_of }
 import ./library { Library, Occasion }
 import ./photos { Person, Photo, extent }
@@ -19,6 +20,20 @@ pub type Memory =
   | landmark(occasion: Int, side: Side)
   | person(who: Person, is_there: Bool)
   | places(List<Place>)
+
+Memory is Json
+
+// What a memory is about, without what it says.
+pub type Topic = seasons | landmark(occasion: Int) | person(Person) | places
+
+pub fn Memory.topic(self) -> Topic {
+  match self {
+    :seasons(_) => :seasons
+    :landmark(occasion, _) => :landmark(occasion)
+    :person(who, _) => :person(who)
+    :places(_) => :places
+  }
+}
 
 // Whether the memory agrees with what's in the photo, whatever its date.
 pub fn Memory.suits(self, photo: Photo) -> Bool {

@@ -1,0 +1,68 @@
+// Everything that the searcher has written down. It's kept apart from the library, and refers to
+// photos and occasions only by their ids.
+import json { Json }
+import unicode
+import ./memories { Memory, Topic }
+
+pub const longest_name = 40
+
+pub table NameProblem | message: Str {
+  blank               | "Give it a name, such as “the move”."
+  too_long            | "Keep the name to {longest_name} characters."
+  taken               | "Another landmark already has that name."
+}
+
+pub type Notebook {
+  pub readonly memories: List<Memory> = [],
+  // The name of each occasion that has been given one.
+  pub readonly landmarks: Map<Int, Text> = Map(),
+}
+  // There's one memory for each topic, so nothing is both before and after the same occasion.
+  // allow(slow-guard): memories are added by hand, so there are only a few.
+  claim every later in 0..@memories.size {
+    every earlier in 0..later { @memories[earlier].topic() != @memories[later].topic() }
+  }
+
+Notebook is Json
+
+pub fn Notebook.new() -> Notebook { Notebook {} }
+
+pub fn Notebook.memory_of(self, topic: Topic) -> Memory? {
+  @memories.first_where(memory => memory.topic() == topic)
+}
+
+// A new memory takes the place of any other on its topic.
+pub fn Notebook.remember(edit self, memory: Memory) {
+  claim @memories.has(memory)
+  claim every other in old @memories { other.topic() == memory.topic() or @memories.has(other) }
+
+  if @memories.find_where(other => other.topic() == memory.topic()) is some(position) {
+    @memories[position] = memory
+  } else {
+    @memories.push(memory)
+  }
+}
+
+pub fn Notebook.forget(edit self, topic: Topic) {
+  claim @memories == (old @memories).filter(memory => memory.topic() != topic)
+
+  @memories.retain(memory => memory.topic() != topic)
+}
+
+pub fn Notebook.forget_all(edit self) { @memories.clear() }
+
+pub fn Notebook.name(edit self, occasion: Int, typed: Str) fails NameProblem {
+  claim if fails { identical(self, old self) }
+
+  name = unicode.trim(typed)
+  if name.is_empty() { fail NameProblem.blank }
+  if name.char_count() > longest_name { fail NameProblem.too_long }
+  key = unicode.name_key(name)
+  if @landmarks.any((id, other) => id != occasion and unicode.name_key(other) == key) {
+    fail NameProblem.taken
+  }
+
+  @landmarks[occasion] = name
+}
+
+pub fn Notebook.unname(edit self, occasion: Int) { @landmarks.retain((id, _) => id != occasion) }

@@ -1,0 +1,29 @@
+test "a second thought about a landmark replaces the first, in its place" {
+  var notebook = Notebook()
+  notebook.remember(:landmark(2, :before))
+  notebook.remember(:landmark(7, :before))
+  notebook.remember(:landmark(2, :after))
+  expect notebook.memories == [:landmark(2, :after), :landmark(7, :before)]
+  notebook.forget(:landmark(2))
+  expect notebook.memories == [:landmark(7, :before)]
+}
+
+test "a name is trimmed, and can't be blank, long or another landmark's" {
+  var notebook = Notebook()
+  notebook.name(2, "  the move ")
+  expect notebook.landmarks.get(2) == "the move"
+  expect notebook.name(7, " ") fails NameProblem.blank
+  expect notebook.name(7, "é".repeat(41)) fails NameProblem.too_long
+  expect notebook.name(7, "The Move") fails NameProblem.taken
+  notebook.name(2, "The Move")
+  notebook.name(7, "é".repeat(40))
+  notebook.unname(7)
+  expect notebook.landmarks.values() == ["The Move"]
+}
+
+test "a notebook reads back as it was saved" (memories: List<Memory>) {
+  var notebook = Notebook()
+  for memory in memories { notebook.remember(memory) }
+  notebook.name(2, "the move")
+  expect json.decode<Notebook>(json.encode(notebook)) == notebook
+}
