@@ -1,5 +1,15 @@
 // The library is grouped once, as the page opens. It depends on no var, so nothing changes it.
+import time { Date }
 import ./family/camera
-import ./rules/library { Library }
+import ./rules/calendar
+import ./rules/library { Library, Occasion }
 
 pub live library = Library(camera.all_photos())
+
+// Finds an occasion that the story is known to have.
+pub fn occasion_on(day: Date) -> Occasion {
+  found: read Occasion? = @library.occasions.first_where(
+    occasion => calendar.date_of(occasion.photos[0].taken.first) == day
+  )
+  found else panic("the story has no occasion on that day")
+}

@@ -23,7 +23,7 @@ pub type Notebook {
     every earlier in 0..later { @memories[earlier].topic() != @memories[later].topic() }
   }
 
-Notebook is Json
+pub Notebook is Json
 
 pub fn Notebook.new() -> Notebook { Notebook {} }
 

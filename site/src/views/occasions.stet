@@ -1,6 +1,7 @@
 // The list of occasions, a page at a time.
 import icons { Icon }
 import ../browsing
+import ../results
 import ../rules/captions
 import ../rules/library { Occasion }
 import ./tile { Tile }
@@ -21,15 +22,22 @@ pub view Occasions() {
 }
 
 view OccasionRow(occasion: Occasion) {
+  live stacks = results.current.sift(occasion)
+  live kept = @stacks.sum(stack => stack.kept.size)
+  live whole = occasion.photos.size.with_noun("photo", "photos")
+
   <li class="occasion">
     <header>
       <p class="date">{captions.occasion_date(occasion)}</p>
       <h3>{captions.occasion_title(occasion)}</h3>
-      <p class="share muted">{occasion.photos.size.with_noun("photo", "photos")}</p>
+      <p class="share muted">
+        if @kept < occasion.photos.size { "{@kept} of {@whole}" } else { {@whole} }
+      </p>
     </header>
     <div class="tiles">
-      for stack in occasion.stacks key stack[0].id {
-        <Tile photo={stack[0]} frames={stack.size}/>
+      for i, stack in @stacks key i {
+        top = stack.kept.first() else continue
+        <Tile photo={top} frames={stack.size}/>
       }
     </div>
   </li>

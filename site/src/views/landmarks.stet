@@ -1,0 +1,37 @@
+// The occasions that have names, and the buttons that place the picture beside an occasion.
+import ../notes
+import ../rules/captions
+import ../rules/memories { Memory, Side }
+import ../scene/scene { Scene }
+
+pub view Landmarks() {
+  <ul class="landmarks">
+    for (occasion, name) in notes.landmarks key occasion.id() {
+      <li>
+        <div class="cover"><Scene photo={occasion.cover()}/></div>
+        <p><b>{name}</b><small class="muted">{captions.occasion_date(occasion)}</small></p>
+        <Sides occasion={occasion.id()} name={name}/>
+      </li>
+    }
+  </ul>
+}
+
+pub view Sides(occasion: Int, name: Str) {
+  fn toggle(memory: Memory) {
+    if notes.remembered.has(memory) { notes.forget(memory.topic()) } else { notes.remember(memory) }
+  }
+
+  <div class="segmented sides" role="group" aria-label="When the picture was taken">
+    for side in Side.all {
+      memory = Memory.landmark(occasion, side)
+      <button
+        class="small"
+        aria-label="{side.label} {name}"
+        aria-pressed={notes.remembered.has(memory)}
+        on.click={toggle(memory)}
+      >
+        {side.label}
+      </button>
+    }
+  </div>
+}

@@ -1,0 +1,43 @@
+import test_tabs { css, open_tab, role }
+import ./tab_steps { headline, his_photos, open_with_his_memory }
+
+with test_tabs
+
+test "winter, after the move and before the dog leaves the photos that it should" {
+  tab = open_with_his_memory()
+  expect headline(tab) == "{his_photos().size} photos could be the one"
+  tab.reload()
+  expect headline(tab) == "{his_photos().size} photos could be the one"
+  for answer in ["Winter", "After the move", "Before the dog arrived"] { tab.click(answer) }
+  expect headline(tab) == "5,763 photos could be the one"
+}
+
+test "a person goes from in the picture, to not in it, to not sure" {
+  (tab, photos) = (open_with_his_memory(), his_photos())
+  with_theo = photos.count(photo => photo.people.has(:theo))
+  tab.click("Theo: not sure")
+  expect headline(tab) == "{with_theo} photos could be the one"
+  tab.click("Theo: in the picture")
+  expect headline(tab) == "{photos.size - with_theo} photos could be the one"
+  tab.click("Theo: not in it")
+  expect headline(tab) == "{photos.size} photos could be the one"
+}
+
+test "either of two places will do" {
+  tab = open_with_his_memory()
+  for place in ["Fox Wood", "Old Town"] {
+    tab.type("Places", place[..3])
+    tab.click(role(:option, place))
+  }
+
+  expected = his_photos().count(photo => photo.place is :woods | :town)
+  expect headline(tab) == "{expected} photos could be the one"
+}
+
+test "two tabs add to the same memories" {
+  (first, second) = (open_tab("/"), open_tab("/"))
+  first.click("Winter")
+  second.click("After the move")
+  first.click("Before the dog arrived")
+  expect headline(second) == "{his_photos().size} photos could be the one"
+}
