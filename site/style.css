@@ -36,7 +36,9 @@ body { background: var(--page) }
   padding: 1.4rem 1.75rem;
 }
 
-h1 { margin: 0; font-size: 1.7rem }
+h1, h2, h3 { font-family: var(--font-heading); letter-spacing: 0 }
+h1, .headline h2 { margin: 0; font-size: 1.7rem }
+button:where(:not([class], [role]), .raised) { background: var(--card); box-shadow: 0 0 0 1px var(--border) }
 
 .tiles { display: grid; grid-template-columns: repeat(auto-fill, minmax(9rem, 1fr)); gap: .8rem; align-items: start }
 .scene { display: block; width: 100%; height: auto; aspect-ratio: 4 / 3 }

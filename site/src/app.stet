@@ -1,7 +1,11 @@
+import widgets/toasts { ToastList }
 import widgets/tooltips { Tooltips }
 import ./results
+import ./views/dead_end { DeadEnd }
+import ./views/headline { Headline }
 import ./views/occasions { Occasions }
 import ./views/recall { Recall }
+import ./views/timeline { Timeline }
 
 view Page() {
   <div class="app">
@@ -13,9 +17,14 @@ view Page() {
       <Recall/>
     </aside>
     <main>
-      <h2 id="headline">"{results.likely.size.with_noun("photo", "photos")} could be the one"</h2>
-      <div id="results"><Occasions/></div>
+      <Headline/>
+      <Timeline/>
+      <DeadEnd/>
+      <div id="results">
+        if not results.likely.is_empty() { <Occasions/> }
+      </div>
     </main>
+    <ToastList/>
     <Tooltips/>
   </div>
 }

@@ -1,9 +1,11 @@
 // The notebook, as it's saved in the browser.
 import storage
+import widgets/toasts
 import ./album
 import ./family/story
 import ./rules/memories { Memory, Topic }
 import ./rules/notebook { Notebook }
+import ./rules/phrases
 
 live store = storage.slot("notebook", first_notebook())
 
@@ -29,9 +31,22 @@ pub fn remember(memory: Memory) { @store.change(it => it.remember(memory)) }
 
 pub fn forget(topic: Topic) { @store.change(it => it.forget(topic)) }
 
-pub fn start_from(memories: [Memory]) {
+pub action start_from(memories: List<Memory>) {
+  restart if running
+
+  earlier = copy @remembered
+  replace_memories(memories)
+  if earlier.all(memory => memories.has(memory)) { return }
+  if await toasts.show_with_button("Your earlier memories were set aside.", "Undo") {
+    replace_memories(earlier)
+  }
+}
+
+fn replace_memories(memories: [Memory]) {
   @store.change(it => {
     it.forget_all()
     for memory in memories { it.remember(memory) }
   })
 }
+
+pub fn phrase(memory: Memory) -> Text { phrases.phrase(memory, @book, album.library) }

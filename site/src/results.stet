@@ -1,6 +1,8 @@
 // What the memories leave of the library.
 import ./album
 import ./notes
+import ./rules/clash
+import ./rules/memories { Memory }
 import ./rules/search { Search }
 
 pub live current = Search(album.library, notes.remembered)
@@ -9,3 +11,10 @@ pub live likely = album.library.photos.filter(photo => @current.keeps(photo))
 pub live occasions = album.library.occasions.filter(occasion => {
   occasion.photos.any(photo => @current.keeps(photo))
 })
+
+pub live clashing: List<Memory> = clash.find(album.library, notes.remembered) else []
+
+pub fn count_for(memories: [Memory]) -> Int {
+  trial = Search(album.library, memories)
+  album.library.photos.count(photo => trial.keeps(photo))
+}

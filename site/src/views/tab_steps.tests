@@ -1,5 +1,6 @@
 // Steps and answers that the page tests share.
 import test_tabs { BrowserTab, css, open_tab }
+import time { Date }
 import ../family/camera
 import ../family/story
 import ../rules/calendar
@@ -13,10 +14,15 @@ pub fn open_with_his_memory() -> BrowserTab {
 
 pub fn headline(tab: BrowserTab) -> Text { tab.texts(css("#headline")).join("") }
 
+pub fn days_of(photo: Photo) -> List<Date> {
+  calendar.date_of(photo.taken.first).through(calendar.date_of(photo.taken.last))
+}
+
+pub fn is_winter(day: Date) -> Bool { day.month is 12 | 1 | 2 }
+
 // The photos that fit the father's memory, worked out a day at a time without the search's code.
 pub fn his_photos() -> List<Photo> {
   camera.all_photos().filter(photo => {
-    days = calendar.date_of(photo.taken.first).through(calendar.date_of(photo.taken.last))
-    days.any(day => day.month is 12 | 1 | 2 and story.moving_day < day < story.dog_day)
+    days_of(photo).any(day => is_winter(day) and story.moving_day < day < story.dog_day)
   })
 }

@@ -1,0 +1,8 @@
+.dead-end { display: grid; gap: .6rem; padding: 1.25rem; border-radius: calc(var(--radius) * 1.5); background: var(--panel) }
+.contradiction { background: var(--destructive-soft) }
+.contradiction h3 { color: var(--destructive) }
+h3 { margin: 0; font-size: 1.25rem }
+p { margin: 0; font-size: 1rem; overflow-wrap: anywhere }
+ul { display: grid; gap: .5rem; margin: .3rem 0 0; padding: 0; list-style: none }
+li { display: flex; flex-wrap: wrap; align-items: center; gap: .2rem .75rem }
+button { height: auto; white-space: normal; overflow-wrap: anywhere; text-align: left }

@@ -1,0 +1,31 @@
+import test_tabs { css, open_tab, role }
+import ./tab_steps { headline, his_photos, open_with_his_memory }
+
+with test_tabs
+
+test "landmarks in the wrong order are named, and the season isn't blamed" {
+  tab = open_tab("/")
+  for answer in ["Winter", "Before the move", "After the dog arrived"] { tab.click(answer) }
+  expect tab.texts(css(".contradiction p"))
+    == ["No date in this library is both “before the move” and “after the dog arrived”."]
+  expect tab.texts(css(".clashing .phrase")) == ["before the move", "after the dog arrived"]
+  expect headline(tab) == "No photo fits all of that" and tab.count(css(".occasion")) == 0
+}
+
+test "letting go of a memory brings back as many photos as was promised" {
+  (tab, count) = (open_with_his_memory(), his_photos().size)
+  tab.click("Biscuit: not sure")
+  expect tab.texts(css(".contradiction button"))
+    == ["Let go of “before the dog arrived”", "Let go of “with Biscuit”"]
+  expect tab.texts(css(".contradiction li span"))[1] == "leaves {count} photos"
+  tab.click("Let go of “with Biscuit”")
+  expect headline(tab) == "{count} photos could be the one" and tab.count(css(".dead-end")) == 0
+}
+
+test "possible dates with no photos aren't called a contradiction" {
+  tab = open_with_his_memory()
+  tab.type("Places", "Gull")
+  tab.click(role(:option, "Gull Bay"))
+  expect tab.texts(css(".dead-end h3")) == ["The dates are possible, but no photo fits"]
+  expect tab.texts(css(".dead-end li span"))[1..3] == ["still leaves none", "still leaves none"]
+}

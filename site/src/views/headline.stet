@@ -1,0 +1,31 @@
+import icons { Icon }
+import ../album
+import ../notes
+import ../results
+
+pub view Headline() {
+  live prints = results.likely.count(photo => photo.is_print())
+
+  <header class="headline row">
+    <hgroup>
+      <h2 id="headline" aria-live="polite">
+        if results.likely.is_empty() {
+          "No photo fits all of that"
+        } else {
+          "{results.likely.size.with_noun("photo", "photos")} could be the one"
+        }
+      </h2>
+      <p id="tally">
+        "From {results.occasions.size} of {album.library.occasions.size} occasions"
+        if @prints > 0 {
+          ", with {@prints.with_noun("roughly dated print", "roughly dated prints")}"
+        }
+      </p>
+    </hgroup>
+    <div class="row end">
+      <button class="ghost" disabled={notes.remembered.is_empty()} on.click={notes.start_from([])}>
+        <Icon name={icons.rotate_ccw}/>"Start over"
+      </button>
+    </div>
+  </header>
+}

@@ -1,0 +1,14 @@
+import test_tabs { css }
+import ./tab_steps { headline, his_photos, open_with_his_memory }
+
+with test_tabs
+
+test "starting over can be undone, along with what was answered since" {
+  tab = open_with_his_memory()
+  tab.click("Start over")
+  expect headline(tab) == "5,763 photos could be the one"
+  expect tab.texts(css("#tally")) == ["From 726 of 726 occasions, with 65 roughly dated prints"]
+  tab.click("Maya: not sure")
+  tab.click("Undo")
+  expect headline(tab) == "{his_photos().size} photos could be the one"
+}
