@@ -11,6 +11,7 @@ pub live total = results.occasions.size
 pub live start = if @wanted_start < @total { @wanted_start } else { 0 }
 pub live end = min(@start + page_size, @total)
 pub live shown: List<Occasion> = results.occasions[@start..@end]
+pub live years = results.occasions.map(occasion => occasion.year())
 
 task begin_each_search_at_its_start {
   restart on notes.remembered
@@ -18,11 +19,13 @@ task begin_each_search_at_its_start {
   @wanted_start = 0
 }
 
-pub fn show_earlier() { show_from(max(@start - page_size, 0)) }
+pub fn show_earlier() { turn_to(max(@start - page_size, 0)) }
 
-pub fn show_later() { show_from(@end) }
+pub fn show_later() { turn_to(@end) }
 
-fn show_from(position: Int) {
+pub fn show_year(year: Int) { @wanted_start = @years.find(year) else return }
+
+fn turn_to(position: Int) {
   @wanted_start = position
   Window.scroll_to("results")
 }

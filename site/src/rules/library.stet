@@ -1,4 +1,5 @@
 // The photos, grouped. Other files can only read a Library, so nothing can regroup one.
+import ./calendar
 import ./grouping
 import ./photos { Photo, extent }
 import ./spans { Instant, Span }
@@ -18,6 +19,9 @@ fn Occasion.new(photos: [Photo]) -> Occasion {
 pub fn Occasion.id(self) -> Int { @photos[0].id }
 
 pub fn Occasion.span(self) -> Span { extent(@photos) }
+
+// The year that it's listed under, which for prints is the middle of their range.
+pub fn Occasion.year(self) -> Int { calendar.date_of(@span().middle()).year }
 
 // By this time the occasion had surely begun, even if its dates are vague.
 pub fn Occasion.latest_start(self) -> Instant {

@@ -1,6 +1,7 @@
 // The library's years from left to right, with a lane for the dates that each memory leaves.
 import icons { Icon }
 import ../album
+import ../browsing
 import ../notes
 import ../results
 import ../rules/memories { Memory }
@@ -8,10 +9,71 @@ import ../rules/spans { Span }
 
 pub view Timeline() {
   <section class="timeline" aria-label="Timeline" tabindex="-1">
+    <div class="lane overview">
+      <ul class="legend">
+        <li class="likely">"Likely photos, by month"</li>
+        <li class="ruled-out">"Photos ruled out"</li>
+        <li class="possible">"Possible dates"</li>
+        <li class="prints">"Prints that could fit"</li>
+      </ul>
+      <div><div class="plot"><Chart/><Flags/></div><Years/></div>
+    </div>
     for i, memory in notes.remembered key memory.topic() {
       <Lane memory={memory} left={results.count_for(notes.remembered[..i + 1])}/>
     }
   </section>
+}
+
+view Chart() {
+  live all = album.scale.tally(album.library.photos)
+  live tallest = @all.max() else 1
+  live prints = results.occasions.filter(it => it.is_prints()).map(it => it.span())
+
+  <svg
+    class="chart"
+    viewBox="0 {-@tallest} {album.scale.months()} {@tallest + 8}"
+    preserveAspectRatio="none"
+    role="img"
+    aria-label="Photos in each month, with those that fit picked out"
+  >
+    <g transform="scale(1 -1)">
+      <g class="possible"><Bands dates={results.current.dates} height={@tallest}/></g>
+      <g class="ruled-out"><Bars counts={@all}/></g>
+      <g class="likely"><Bars counts={album.scale.tally(results.likely)}/></g>
+    </g>
+    <g class="prints" transform="translate(0 3)" fill-opacity=".7">
+      <Bands dates={@prints} height={4}/>
+    </g>
+  </svg>
+}
+
+view Bars(counts: [Int]) {
+  for month, count in counts key month {
+    if count > 0 { <rect x={month} width=".8" height={count}/> }
+  }
+}
+
+view Flags() {
+  for (occasion, name) in notes.landmarks key occasion.id() {
+    percent = album.scale.position(occasion.span().middle()) / F64(album.scale.months()) * 100.0
+    <span class="flag" class.flipped={percent > 70.0} style.left="{percent}%">{name}</span>
+  }
+}
+
+view Years() {
+  <nav class="years" aria-label="Years">
+    for year in album.scale.first_year..=album.scale.last_year {
+      <button
+        class="plain"
+        aria-label="Go to {year}"
+        aria-current={browsing.years[browsing.start..browsing.end].has(year)}
+        disabled={not browsing.years.has(year)}
+        on.click={browsing.show_year(year)}
+      >
+        <span class="century">"{year / 100}"</span>{(year % 100).zero_pad(2)}
+      </button>
+    }
+  </nav>
 }
 
 // `left` is how many photos fit this memory and those above it.
@@ -40,7 +102,7 @@ view Lane(memory: Memory, left: Int) {
 }
 
 view Bands(dates: [Span], height: Int) {
-  for span in dates key span.first {
+  for i, span in dates key i {
     (start, end) = (album.scale.position(span.first), album.scale.position(span.last))
     <rect
       class="band"

@@ -25,6 +25,26 @@ test "a lane is drawn over the dates that its memory leaves" {
   tab.click("Forget before the dog arrived")
 
   // From January 2005, 20 August 2016 is 139.6 months on, and the end of 2026 is 264.
-  expect tab.attribute(css(".lane .band"), "x") == "139.6"
-  expect tab.attribute(css(".lane .band"), "width") == "124.4"
+  expect tab.attribute(css(".track .band"), "x") == "139.6"
+  expect tab.attribute(css(".track .band"), "width") == "124.4"
+}
+
+test "the bars count the likely photos of each month, over the three possible winters" {
+  tab = open_with_his_memory()
+  expect tab.count(css("g.possible .band")) == 3
+  february = his_photos()
+    .count(photo => not photo.is_print() and "{days_of(photo)[0]}".starts_with("2018-02"))
+  expect tab.attribute(css("g.likely [x='157']"), "height") == "{february}"
+  expect tab.count(css("g.likely [x='158']")) == 0 and tab.count(css("g.ruled-out [x='158']")) == 1
+  expect tab.texts(css(".flag")) == ["the move", "the dog arrived"]
+  expect tab.count(css("g.prints .band")) == 3
+}
+
+test "a year leads to its first occasion, and a new memory leads back to the start" {
+  tab = open_with_his_memory()
+  expect tab.is_disabled("Go to 2015")
+  tab.click("Go to 2018")
+  expect tab.texts(css(".occasion .date"))[0].ends_with("Jan 2018")
+  tab.click("Maya: not sure")
+  expect tab.texts(css(".occasion .date"))[0] == "About 2015–2017"
 }
