@@ -3,6 +3,7 @@ import widgets/tooltips { Tooltips }
 import ./results
 import ./views/dead_end { DeadEnd }
 import ./views/headline { Headline }
+import ./views/naming { Naming }
 import ./views/occasions { Occasions }
 import ./views/recall { Recall }
 import ./views/timeline { Timeline }
@@ -24,6 +25,7 @@ view Page() {
         if not results.likely.is_empty() { <Occasions/> }
       </div>
     </main>
+    <Naming/>
     <ToastList/>
     <Tooltips/>
   </div>

@@ -50,3 +50,7 @@ fn replace_memories(memories: [Memory]) {
 }
 
 pub fn phrase(memory: Memory) -> Text { phrases.phrase(memory, @book, album.library) }
+
+pub fn name(occasion: Int, typed: Str) { @store.change(it => it.name(occasion, typed)) }
+
+pub fn unname(occasion: Int) { @store.change(it => it.unname(occasion)) }

@@ -1,8 +1,10 @@
 // The occasions that have names, and the buttons that place the picture beside an occasion.
+import icons { Icon }
 import ../notes
 import ../rules/captions
 import ../rules/memories { Memory, Side }
 import ../scene/scene { Scene }
+import ./naming
 
 pub view Landmarks() {
   <ul class="landmarks">
@@ -10,10 +12,21 @@ pub view Landmarks() {
       <li>
         <div class="cover"><Scene photo={occasion.cover()}/></div>
         <p><b>{name}</b><small class="muted">{captions.occasion_date(occasion)}</small></p>
+        <button
+          class="ghost icon small"
+          aria-label="Rename {name}"
+          data-tip="Rename"
+          on.click={naming.begin(occasion)}
+        >
+          <Icon name={icons.pencil}/>
+        </button>
         <Sides occasion={occasion.id()} name={name}/>
       </li>
     }
   </ul>
+  if notes.landmarks.is_empty() {
+    <small class="muted">"Name an occasion, and it will appear here."</small>
+  }
 }
 
 pub view Sides(occasion: Int, name: Str) {

@@ -13,6 +13,7 @@ h3, p { margin: 0 }
 h3 { font-size: 1.08rem; line-height: 1.25 }
 .date { color: var(--primary-text); font-size: .82rem; font-weight: 600 }
 .share { font-size: .82rem }
+.actions { display: flex; flex-wrap: wrap; gap: .1rem; margin-left: -.5rem }
 .pager { display: flex; justify-content: center; align-items: center; gap: 1rem; padding: 1.5rem 0; text-align: center }
 
 @media (max-width: 68rem) {

@@ -4,6 +4,7 @@ import ../browsing
 import ../results
 import ../rules/captions
 import ../rules/library { Occasion }
+import ./naming { NameButton }
 import ./tile { Tile }
 
 pub view Occasions() {
@@ -33,6 +34,7 @@ view OccasionRow(occasion: Occasion) {
       <p class="share muted">
         if @kept < occasion.photos.size { "{@kept} of {@whole}" } else { {@whole} }
       </p>
+      <div class="actions"><NameButton occasion={occasion}/></div>
     </header>
     <div class="tiles">
       for i, stack in @stacks key i {

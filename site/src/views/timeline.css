@@ -32,13 +32,11 @@
 .prints { --ink: light-dark(#3b6ea5, #84b1e0) }
 .chart { display: block; width: 100%; height: 5rem }
 .chart g { fill: var(--ink) }
-.plot { position: relative; padding-top: 2.1rem }
+.plot { position: relative }
 
 .flag {
   position: absolute;
-  top: 0;
   bottom: 0;
-  max-width: min(9rem, 40%);
   overflow: hidden;
   padding: 0 .3rem;
   border-left: 1px solid var(--foreground);
@@ -47,7 +45,6 @@
   white-space: nowrap;
 }
 
-.flag:nth-of-type(even) { top: 1rem }
 .flag.flipped { translate: -100%; border-left: 0; border-right: 1px solid var(--foreground) }
 .years { display: grid; grid-auto-columns: minmax(0, 1fr); grid-auto-flow: column }
 .years button { min-width: 0; padding: .25rem 0; border-left: 1px solid var(--border); border-radius: 0; font-size: .68rem; text-align: center }

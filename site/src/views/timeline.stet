@@ -4,6 +4,7 @@ import ../album
 import ../browsing
 import ../notes
 import ../results
+import ../rules/flags
 import ../rules/memories { Memory }
 import ../rules/spans { Span }
 
@@ -16,7 +17,7 @@ pub view Timeline() {
         <li class="possible">"Possible dates"</li>
         <li class="prints">"Prints that could fit"</li>
       </ul>
-      <div><div class="plot"><Chart/><Flags/></div><Years/></div>
+      <div><Flags><Chart/></Flags><Years/></div>
     </div>
     for i, memory in notes.remembered key memory.topic() {
       <Lane memory={memory} left={results.count_for(notes.remembered[..i + 1])}/>
@@ -53,11 +54,27 @@ view Bars(counts: [Int]) {
   }
 }
 
-view Flags() {
-  for (occasion, name) in notes.landmarks key occasion.id() {
-    percent = album.scale.position(occasion.span().middle()) / F64(album.scale.months()) * 100.0
-    <span class="flag" class.flipped={percent > 70.0} style.left="{percent}%">{name}</span>
-  }
+view Flags(children: view()) {
+  live placed = flags.arrange(notes.landmarks.map(((occasion, _)) => {
+    album.scale.position(occasion.span().middle()) / F64(album.scale.months()) * 100.0
+  }))
+
+  live rows = @placed.map(flag => flag.row + 1).max() else 0
+
+  <div class="plot" style.padding-top="{@rows}rem">
+    children()
+    for i, flag in @placed key i {
+      <span
+        class="flag"
+        class.flipped={flag.is_flipped}
+        style.left="{flag.pole}%"
+        style.top="{flag.row}rem"
+        style.max-width="{flags.width}%"
+      >
+        {notes.landmarks[i].1}
+      </span>
+    }
+  </div>
 }
 
 view Years() {
