@@ -7,6 +7,7 @@ import ./views/naming { Naming }
 import ./views/occasions { Occasions }
 import ./views/recall { Recall }
 import ./views/timeline { Timeline }
+import ./views/viewer { Viewer }
 
 view Page() {
   <div class="app">
@@ -25,6 +26,7 @@ view Page() {
         if not results.likely.is_empty() { <Occasions/> }
       </div>
     </main>
+    <Viewer/>
     <Naming/>
     <ToastList/>
     <Tooltips/>

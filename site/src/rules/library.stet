@@ -75,3 +75,8 @@ pub fn Library.occasion(self, id: Int) -> read Occasion? {
 }
 
 pub fn Library.photo(self, id: Int) -> read Photo? { @photos.first_where(photo => photo.id == id) }
+
+// The position of the occasion that a photo belongs to.
+pub fn Library.position_of(self, photo_id: Int) -> Size? {
+  @occasions.find_where(occasion => occasion.photos.any(photo => photo.id == photo_id))
+}

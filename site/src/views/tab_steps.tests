@@ -4,6 +4,7 @@ import time { Date }
 import ../family/camera
 import ../family/story
 import ../rules/calendar
+import ../rules/captions
 import ../rules/photos { Photo }
 
 pub fn open_with_his_memory() -> BrowserTab {
@@ -26,3 +27,9 @@ pub fn his_photos() -> List<Photo> {
     days_of(photo).any(day => is_winter(day) and story.moving_day < day < story.dog_day)
   })
 }
+
+pub fn photos_on(day: Str) -> List<Photo> {
+  camera.all_photos().filter(photo => not photo.is_print() and "{days_of(photo)[0]}" == day)
+}
+
+pub fn open_photo(tab: BrowserTab, photo: Photo) { tab.click("Open {captions.photo_label(photo)}") }

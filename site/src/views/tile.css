@@ -7,6 +7,7 @@
 }
 
 .picture { display: block; width: 100%; padding: 3px; transition: scale .15s }
+.picture:hover { scale: 1.04 }
 .stacked::before, .stacked::after { content: ""; position: absolute; inset: 0; z-index: -1; rotate: 4deg }
 .stacked::after { rotate: -3deg }
 .scanned .picture { padding: 7px; background: #f6ecd6; rotate: -1.2deg }

@@ -2,13 +2,18 @@ import icons { Icon }
 import ../rules/captions
 import ../rules/photos { Photo }
 import ../scene/scene { Scene }
+import ./viewer
 
 // One photo, or the top one of a stack of several frames.
 pub view Tile(photo: Photo, frames: Int = 1) {
   <div class="tile" class.stacked={frames > 1} class.scanned={photo.is_print()}>
-    <div class="picture" role="img" aria-label={captions.photo_label(photo)}>
+    <button
+      class="plain picture"
+      aria-label="Open {captions.photo_label(photo)}"
+      on.click={viewer.open(photo)}
+    >
       <Scene photo={photo}/>
-    </div>
+    </button>
     if frames > 1 {
       <span class="tag"><Icon name={icons.layers}/>"{frames}"</span>
     }

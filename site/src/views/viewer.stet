@@ -1,0 +1,115 @@
+// One photo up close, with the whole of its occasion and the occasions on either side.
+import icons { Icon }
+import extra/zoomable { Zoomable }
+import widgets/dialog { Dialog }
+import ../album
+import ../notes
+import ../results
+import ../rules/captions { listed }
+import ../rules/library { Occasion }
+import ../rules/photos { Photo }
+import ../rules/verdict
+import ../scene/scene { Scene }
+import ./landmarks { Sides }
+import ./naming { NameButton }
+
+var opened: Photo? = none
+
+pub fn open(photo: Photo) { @opened = photo }
+
+pub view Viewer() {
+  photo = @opened else return
+  position = album.library.position_of(photo.id) else panic("every photo has an occasion")
+  occasion = album.library.occasions[position]
+  index = occasion.photos.find(photo) else panic("the photo is in its occasion")
+
+  <Dialog class="viewer" aria-label="Photo" on.close={@opened = none}>
+    <div class="stage">
+      <Zoomable
+        label={captions.photo_label(photo)}
+        index={index}
+        count={occasion.photos.size}
+        on.swipe={open(occasion.photos[value])}
+      >
+        <Scene photo={photo}/>
+      </Zoomable>
+    </div>
+    <div class="details">
+      <header>
+        <hgroup>
+          <h2>{captions.photo_title(photo)}</h2><p class="taken">{captions.photo_date(photo)}</p>
+        </hgroup>
+        <button class="ghost icon" aria-label="Close" on.click={@opened = none}>
+          <Icon name={icons.x}/>
+        </button>
+      </header>
+      if not notes.remembered.is_empty() { <Reason photo={photo}/> }
+      <div class="part">
+        <h3>{captions.occasion_title(occasion)}</h3>
+        <small class="muted">"Was the one you want taken before or after this?"</small>
+        <div class="row">
+          <Sides occasion={occasion.id()} name="this occasion"/><NameButton occasion={occasion}/>
+        </div>
+      </div>
+      <div class="part neighbors">
+        <Neighbor label="What came before" position={position - 1}/>
+        <Neighbor label="What came after" position={position + 1}/>
+      </div>
+    </div>
+    <Filmstrip occasion={occasion} current={photo.id}/>
+  </Dialog>
+}
+
+view Reason(photo: Photo) {
+  <p class="reason" class.out={not results.current.keeps(photo)}>
+    match verdict.judge(photo, notes.remembered, album.library) {
+      :fits => "This fits everything you remember."
+      :could_fit(
+        parts
+      ) => "This print fits if it's from {listed(parts.map(captions.dates), conjunction: "or")}."
+      :ruled_out_by(
+        memories
+      ) => "This wasn't taken {listed(memories.map(it => "“{notes.phrase(it)}”"), conjunction: "or")}."
+      :ruled_out_together => "No one date in this print's range fits everything you remember."
+    }
+  </p>
+}
+
+view Neighbor(label: Str, position: Int) {
+  occasion = album.library.occasions.get(position) else return
+
+  <button class="plain neighbor" aria-label={label} on.click={open(occasion.photos[0])}>
+    <Scene photo={occasion.photos[0]}/>
+    <b>{label}</b>
+    <small class="muted">{captions.occasion_date(occasion)}</small>
+  </button>
+}
+
+// The stacks are unfolded here, and photos that the memories rule out are only dimmed.
+view Filmstrip(occasion: Occasion, current: Int) {
+  task follow_current {
+    restart on current
+
+    await next_draw()
+    Window.scroll_into_view("frame-{current}")
+  }
+
+  <div class="filmstrip" role="group" aria-label="The whole occasion">
+    for stack in occasion.stacks key stack[0].id {
+      <div class="frames" class.burst={stack.size > 1}>
+        for photo in stack {
+          <button
+            id="frame-{photo.id}"
+            class="plain frame"
+            class.dimmed={not results.current.keeps(photo)}
+            aria-label={captions.photo_label(photo)}
+            aria-current={photo.id == current}
+            on.click={open(photo)}
+          >
+            <Scene photo={photo}/>
+          </button>
+        }
+      </div>
+    }
+  </div>
+}

@@ -1,0 +1,49 @@
+import test_tabs { css }
+import ../rules/captions
+import ./tab_steps { open_photo, open_with_his_memory, photos_on }
+
+with test_tabs
+
+test "a filtered occasion opens whole, with its bursts unfolded and the rest dimmed" {
+  (tab, photos) = (open_with_his_memory(), photos_on("2016-12-18"))
+  tab.click("Theo: not sure")
+  without_theo = photos.filter(photo => not photo.people.has(:theo))
+  open_photo(tab, photos[0])
+  expect tab.count(css(".frame")) == photos.size
+  expect tab.count(css(".frames")) == Set.of(photos.map(photo => photo.seed)).size
+  expect tab.count(css(".dimmed")) == without_theo.size
+  expect tab.texts(css(".reason")) == ["This fits everything you remember."]
+  tab.click(css("#frame-{without_theo[0].id}"))
+  expect tab.texts(css(".reason")) == ["This wasn't taken “with Theo”."]
+}
+
+test "the scene has the people and the subject of its record" {
+  tab = open_with_his_memory()
+  open_photo(tab, photos_on("2016-12-18")[0])
+  for name in ["dad", "ana", "maya", "theo"] {
+    expect tab.count(css(".stage [data-person={name}]")) == 1
+  }
+
+  expect tab.count(css(".stage [data-person]")) == 4
+  expect tab.count(css(".stage [data-subject=sled]")) == 1
+}
+
+test "the arrow keys go through an occasion, and its neighbors are a click away" {
+  (tab, photos) = (open_with_his_memory(), photos_on("2016-12-18"))
+  open_photo(tab, photos[0])
+  tab.press("right")
+  expect tab.texts(css(".taken")) == [captions.photo_date(photos[1])]
+  expect tab.texts(css(".neighbor small")) == ["17 Dec 2016", "24 Dec 2016"]
+  tab.click("What came after")
+  tab.click("Before this occasion")
+  tab.press("escape")
+  expect tab.texts(css(".phrase")).last() == "before 24 Dec 2016"
+  expect tab.texts(css(".occasion .date")).last() == "18 Dec 2016"
+}
+
+test "a print says which parts of its range keep it in" {
+  tab = open_with_his_memory()
+  tab.click(css(".occasion:first-child .tile:first-child .picture"))
+  expect tab.texts(css(".reason"))
+    == ["This print fits if it's from Dec 2016 – Feb 2017 or Dec 2017."]
+}
