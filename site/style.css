@@ -41,6 +41,10 @@ h1, .headline h2 { margin: 0; font-size: 1.7rem }
 button:where(:not([class], [role]), .raised) { background: var(--card); box-shadow: 0 0 0 1px var(--border) }
 
 .tiles { display: grid; grid-template-columns: repeat(auto-fill, minmax(9rem, 1fr)); gap: .8rem; align-items: start }
+.cards { display: grid; grid-template-columns: repeat(auto-fill, minmax(14.5rem, 1fr)); gap: 1.5rem 1.25rem; margin-top: 1rem; outline: none }
+.cards figure { margin: 0 }
+.cards figcaption { display: grid; justify-items: start; gap: .25rem; margin-top: .6rem; color: var(--foreground); font-size: .92rem }
+[data-collect][aria-pressed=true] svg { fill: #d63a4a; color: #d63a4a }
 .scene { display: block; width: 100%; height: auto; aspect-ratio: 4 / 3 }
 .scene.print { filter: sepia(.65) contrast(.9) }
 

@@ -1,11 +1,10 @@
 import widgets/toasts { ToastList }
 import widgets/tooltips { Tooltips }
-import ./results
 import ./views/dead_end { DeadEnd }
 import ./views/headline { Headline }
 import ./views/naming { Naming }
-import ./views/occasions { Occasions }
 import ./views/recall { Recall }
+import ./views/shelves { Shelves }
 import ./views/timeline { Timeline }
 import ./views/viewer { Viewer }
 
@@ -22,9 +21,7 @@ view Page() {
       <Headline/>
       <Timeline/>
       <DeadEnd/>
-      <div id="results">
-        if not results.likely.is_empty() { <Occasions/> }
-      </div>
+      <Shelves/>
     </main>
     <Viewer/>
     <Naming/>

@@ -1,10 +1,16 @@
-// Which of the occasions that are left are on show.
+// Which tab is open, and which page of the likely occasions.
 import ./notes
 import ./results
 import ./rules/library { Occasion }
 
 const page_size = 15
 
+pub table Shelf | label: Str {
+  likely        | "Likely photos"
+  collection    | "Collected"
+}
+
+pub var shelf = Shelf.likely
 var wanted_start = 0
 
 pub live total = results.occasions.size
@@ -19,11 +25,16 @@ task begin_each_search_at_its_start {
   @wanted_start = 0
 }
 
+pub fn open(chosen: Shelf) { @shelf = chosen }
+
 pub fn show_earlier() { turn_to(max(@start - page_size, 0)) }
 
 pub fn show_later() { turn_to(@end) }
 
-pub fn show_year(year: Int) { @wanted_start = @years.find(year) else return }
+pub fn show_year(year: Int) {
+  @wanted_start = @years.find(year) else return
+  @shelf = :likely
+}
 
 fn turn_to(position: Int) {
   @wanted_start = position

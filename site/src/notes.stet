@@ -5,12 +5,14 @@ import ./album
 import ./family/story
 import ./rules/memories { Memory, Topic }
 import ./rules/notebook { Notebook }
+import ./rules/photos { Photo }
 import ./rules/phrases
 
 live store = storage.slot("notebook", first_notebook())
 
 pub live book = @store.value
 pub live remembered = @book.memories
+pub live collected = album.library.photos.filter(photo => @book.collection.has(photo.id))
 
 // Oldest first, each with its name.
 pub live landmarks = album.library.occasions.filter_map(occasion => {
@@ -54,3 +56,22 @@ pub fn phrase(memory: Memory) -> Text { phrases.phrase(memory, @book, album.libr
 pub fn name(occasion: Int, typed: Str) { @store.change(it => it.name(occasion, typed)) }
 
 pub fn unname(occasion: Int) { @store.change(it => it.unname(occasion)) }
+
+pub fn are_collected(photos: [Photo]) -> Bool {
+  photos.all(photo => @book.collection.has(photo.id))
+}
+
+pub fn toggle_collected(photos: [Photo]) {
+  ids = photos.map(photo => photo.id)
+  if are_collected(photos) { put_back(ids) } else { @store.change(it => it.collect(ids)) }
+}
+
+// Undo adds the photos again, and so keeps any that were collected meanwhile.
+pub action put_back(ids: List<Int>) {
+  restart if running
+
+  @store.change(it => it.put_back(ids))
+  if await toasts.show_with_button("Put back {ids.size.with_noun("photo", "photos")}.", "Undo") {
+    @store.change(it => it.collect(ids))
+  }
+}

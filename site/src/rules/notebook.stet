@@ -16,6 +16,7 @@ pub type Notebook {
   pub readonly memories: List<Memory> = [],
   // The name of each occasion that has been given one.
   pub readonly landmarks: Map<Int, Text> = Map(),
+  pub readonly collection: Set<Int> = Set(),
 }
   // There's one memory for each topic, so nothing is both before and after the same occasion.
   // allow(slow-guard): memories are added by hand, so there are only a few.
@@ -66,3 +67,19 @@ pub fn Notebook.name(edit self, occasion: Int, typed: Str) fails NameProblem {
 }
 
 pub fn Notebook.unname(edit self, occasion: Int) { @landmarks.retain((id, _) => id != occasion) }
+
+pub fn Notebook.collect(edit self, photos: [Int]) {
+  claim every id: Int {
+    @collection.has(id) == (old @collection.has(id) or photos.has(id))
+  }
+
+  for id in photos { @collection.add(id) }
+}
+
+pub fn Notebook.put_back(edit self, photos: [Int]) {
+  claim every id: Int {
+    @collection.has(id) == (old @collection.has(id) and not photos.has(id))
+  }
+
+  for id in photos { @collection.swap_remove(id) }
+}

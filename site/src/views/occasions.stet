@@ -4,6 +4,7 @@ import ../browsing
 import ../results
 import ../rules/captions
 import ../rules/library { Occasion }
+import ./collect_button { CollectButton }
 import ./naming { NameButton }
 import ./tile { Tile }
 
@@ -24,7 +25,7 @@ pub view Occasions() {
 
 view OccasionRow(occasion: Occasion) {
   live stacks = results.current.sift(occasion)
-  live kept = @stacks.sum(stack => stack.kept.size)
+  live kept = @stacks.flat_map(stack => stack.kept)
   live whole = occasion.photos.size.with_noun("photo", "photos")
 
   <li class="occasion">
@@ -32,9 +33,18 @@ view OccasionRow(occasion: Occasion) {
       <p class="date">{captions.occasion_date(occasion)}</p>
       <h3>{captions.occasion_title(occasion)}</h3>
       <p class="share muted">
-        if @kept < occasion.photos.size { "{@kept} of {@whole}" } else { {@whole} }
+        if @kept.size < occasion.photos.size { "{@kept.size} of {@whole}" } else { {@whole} }
       </p>
-      <div class="actions"><NameButton occasion={occasion}/></div>
+      <div class="actions">
+        <NameButton occasion={occasion}/>
+        <CollectButton
+          class="ghost small"
+          aria-label="Collect the likely photos of {captions.dates(occasion.span())}"
+          photos={@kept}
+        >
+          "Collect {@kept.size}"
+        </CollectButton>
+      </div>
     </header>
     <div class="tiles">
       for i, stack in @stacks key i {

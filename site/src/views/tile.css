@@ -27,3 +27,18 @@
   font-size: .72rem;
   pointer-events: none;
 }
+
+.heart {
+  position: absolute;
+  top: .4rem;
+  right: .4rem;
+  display: grid;
+  padding: .4rem;
+  border-radius: 50%;
+  background: #ffffffe6;
+  color: #4a3d33;
+}
+
+@media (hover: hover) {
+  .tile:not(:hover, :focus-within) .heart[aria-pressed=false] { opacity: .45 }
+}

@@ -2,6 +2,7 @@ import icons { Icon }
 import ../rules/captions
 import ../rules/photos { Photo }
 import ../scene/scene { Scene }
+import ./collect_button { CollectButton }
 import ./viewer
 
 // One photo, or the top one of a stack of several frames.
@@ -14,6 +15,11 @@ pub view Tile(photo: Photo, frames: Int = 1) {
     >
       <Scene photo={photo}/>
     </button>
+    <CollectButton
+      class="plain heart"
+      aria-label="Collect {captions.photo_label(photo)}"
+      photos={[photo]}
+    />
     if frames > 1 {
       <span class="tag"><Icon name={icons.layers}/>"{frames}"</span>
     }

@@ -10,6 +10,7 @@ import ../rules/library { Occasion }
 import ../rules/photos { Photo }
 import ../rules/verdict
 import ../scene/scene { Scene }
+import ./collect_button { CollectButton }
 import ./landmarks { Sides }
 import ./naming { NameButton }
 
@@ -44,6 +45,11 @@ pub view Viewer() {
         </button>
       </header>
       if not notes.remembered.is_empty() { <Reason photo={photo}/> }
+      <div class="row">
+        <CollectButton photos={[photo]}>
+          if notes.are_collected([photo]) { "Collected" } else { "Collect" }
+        </CollectButton>
+      </div>
       <div class="part">
         <h3>{captions.occasion_title(occasion)}</h3>
         <small class="muted">"Was the one you want taken before or after this?"</small>

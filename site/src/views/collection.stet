@@ -1,0 +1,43 @@
+// The likely pictures that have been put aside. They stay here whatever the memories say.
+import browser
+import icons { Icon }
+import ../notes
+import ../results
+import ../rules/captions
+import ./tile { Tile }
+
+fn download_list() {
+  lines = notes.collected.map(photo => "Photo {photo.id}: {captions.photo_label(photo)}\n")
+  Files.download(File([lines.join("")], "collected-photos.txt"))
+}
+
+pub view Collection() {
+  if notes.collected.is_empty() {
+    <div class="empty">
+      <Icon name={icons.heart}/>
+      <p>"Press the heart on any photo that might be the one, and it will wait for you here."</p>
+    </div>
+    return
+  }
+
+  <div class="row tools">
+    <button on.click={download_list()}><Icon name={icons.download}/>"Download the list"</button>
+    <button class="ghost" on.click={notes.toggle_collected(notes.collected)}>
+      "Put them all back"
+    </button>
+  </div>
+  <div class="cards collection" tabindex="-1">
+    for photo in notes.collected {
+      <figure>
+        <Tile photo={photo}/>
+        <figcaption>
+          <b>{captions.photo_title(photo)}</b>
+          <small class="muted">{captions.photo_date(photo)}</small>
+          if not results.current.keeps(photo) {
+            <span class="badge warning">"Doesn't fit your memories"</span>
+          }
+        </figcaption>
+      </figure>
+    }
+  </div>
+}

@@ -1,0 +1,33 @@
+// The tabs under the timeline.
+import widgets/tabs { Panel, Tabs }
+import ../browsing { Shelf }
+import ../notes
+import ../results
+import ./collection { Collection }
+import ./occasions { Occasions }
+
+pub view Shelves() {
+  <div id="results">
+    <Tabs
+      id="shelves"
+      aria-label="Photos"
+      items={Shelf.all}
+      selected={browsing.shelf}
+      on.select={browsing.open(value)}
+    >
+      view label(shelf) {
+        {shelf.label}
+        if shelf == :collection { " ({notes.collected.size})" }
+      }
+    </Tabs>
+    <Panel id="shelves">
+      match browsing.shelf {
+        :likely if results.likely.is_empty() => <p class="empty">
+          "Let go of a memory, and the photos will come back."
+        </p>
+        :likely => <Occasions/>
+        :collection => <Collection/>
+      }
+    </Panel>
+  </div>
+}
