@@ -5,9 +5,10 @@ import ./rules/library { Occasion }
 
 const page_size = 15
 
-pub table Shelf | label: Str {
-  likely        | "Likely photos"
-  collection    | "Collected"
+pub table Shelf  | label: Str {
+  likely         | "Likely photos"
+  turning_points | "Turning points"
+  collection     | "Collected"
 }
 
 pub var shelf = Shelf.likely

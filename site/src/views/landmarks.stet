@@ -1,5 +1,6 @@
 // The occasions that have names, and the buttons that place the picture beside an occasion.
 import icons { Icon }
+import ../browsing
 import ../notes
 import ../rules/captions
 import ../rules/memories { Memory, Side }
@@ -27,6 +28,14 @@ pub view Landmarks() {
   if notes.landmarks.is_empty() {
     <small class="muted">"Name an occasion, and it will appear here."</small>
   }
+  <button class="ghost small" on.click={show_turning_points()}>
+    <Icon name={icons.flag}/>"Find more landmarks"
+  </button>
+}
+
+fn show_turning_points() {
+  browsing.open(:turning_points)
+  Window.scroll_to("results")
 }
 
 pub view Sides(occasion: Int, name: Str) {
@@ -40,6 +49,9 @@ pub view Sides(occasion: Int, name: Str) {
       <button
         class="small"
         aria-label="{side.label} {name}"
+        data-tip={
+          if side == :around { "Within {memories.days_around} days either way" } else { none }
+        }
         aria-pressed={notes.remembered.has(memory)}
         on.click={toggle(memory)}
       >

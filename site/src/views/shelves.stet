@@ -5,6 +5,7 @@ import ../notes
 import ../results
 import ./collection { Collection }
 import ./occasions { Occasions }
+import ./suggestions { Suggestions }
 
 pub view Shelves() {
   <div id="results">
@@ -26,6 +27,7 @@ pub view Shelves() {
           "Let go of a memory, and the photos will come back."
         </p>
         :likely => <Occasions/>
+        :turning_points => <Suggestions/>
         :collection => <Collection/>
       }
     </Panel>
