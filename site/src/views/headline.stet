@@ -2,8 +2,10 @@ import icons { Icon }
 import ../album
 import ../notes
 import ../results
+import ./jog { Jog }
 
 pub view Headline() {
+  var is_jogging = false
   live prints = results.likely.count(photo => photo.is_print())
 
   <header class="headline row">
@@ -23,9 +25,13 @@ pub view Headline() {
       </p>
     </hgroup>
     <div class="row end">
+      <button disabled={results.likely.is_empty()} on.click={@is_jogging = true}>
+        <Icon name={icons.lightbulb}/>"Jog my memory"
+      </button>
       <button class="ghost" disabled={notes.remembered.is_empty()} on.click={notes.start_from([])}>
         <Icon name={icons.rotate_ccw}/>"Start over"
       </button>
     </div>
   </header>
+  if @is_jogging { <Jog on.close={@is_jogging = false}/> }
 }

@@ -1,0 +1,29 @@
+// Choosing an occasion to ask "before or after this?" about.
+import ./library { Library, Occasion }
+import ./notebook { Notebook }
+import ./photos { Photo }
+import ./spans { Instant }
+
+// Either answer has to leave some of the likely photos. Of the occasions that split them fairly, a
+// named landmark is the easiest to answer about, and then one with a memorable subject.
+pub fn next(library: Library, likely: [Photo], notebook: Notebook, skipped: [Int]) -> Occasion? {
+  times = likely.filter(photo => not photo.is_print()).map(photo => photo.taken.first).sorted()
+  candidates = library.occasions.filter(occasion => {
+    is_asked =
+      skipped.has(occasion.id()) or notebook.memory_of(:landmark(occasion.id())) is not none
+    not is_asked and not occasion.is_prints() and smaller_side(times, occasion) > 0
+  })
+
+  candidates.max_by(occasion => {
+    side = smaller_side(times, occasion)
+    fairness = min(side, times.size / 3)
+    (fairness, notebook.landmarks.has(occasion.id()), Int(occasion.cover().subject), side)
+  })
+}
+
+fn smaller_side(times: [Instant], occasion: Occasion) -> Int {
+  span = occasion.span()
+  earlier = times.partition_point(time => time < span.first)
+  later = times.size - times.partition_point(time => time <= span.last)
+  min(earlier, later)
+}
