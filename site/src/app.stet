@@ -2,6 +2,7 @@ import widgets/toasts { ToastList }
 import widgets/tooltips { Tooltips }
 import ./views/dead_end { DeadEnd }
 import ./views/headline { Headline }
+import ./views/hunt { HuntBanner }
 import ./views/naming { Naming }
 import ./views/recall { Recall }
 import ./views/shelves { Shelves }
@@ -18,6 +19,7 @@ view Page() {
       <Recall/>
     </aside>
     <main>
+      <HuntBanner/>
       <Headline/>
       <Timeline/>
       <DeadEnd/>

@@ -1,5 +1,6 @@
 import icons { Icon }
 import ../album
+import ../hunting
 import ../notes
 import ../results
 import ./jog { Jog }
@@ -25,6 +26,9 @@ pub view Headline() {
       </p>
     </hgroup>
     <div class="row end">
+      if hunting.current is none {
+        <button class="ghost" on.click={hunting.begin_another()}>"Chase a memory"</button>
+      }
       <button disabled={results.likely.is_empty()} on.click={@is_jogging = true}>
         <Icon name={icons.lightbulb}/>"Jog my memory"
       </button>

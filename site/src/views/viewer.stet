@@ -11,6 +11,7 @@ import ../rules/photos { Photo }
 import ../rules/verdict
 import ../scene/scene { Scene }
 import ./collect_button { CollectButton }
+import ./hunt { GuessButton }
 import ./landmarks { Sides }
 import ./naming { NameButton }
 
@@ -49,6 +50,7 @@ pub view Viewer() {
         <CollectButton photos={[photo]}>
           if notes.are_collected([photo]) { "Collected" } else { "Collect" }
         </CollectButton>
+        <GuessButton key={photo.id} photo={photo}/>
       </div>
       <div class="part">
         <h3>{captions.occasion_title(occasion)}</h3>

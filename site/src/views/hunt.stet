@@ -1,0 +1,67 @@
+// The half-remembered picture at the top of the page, and the button that checks a guess at it.
+import icons { Icon }
+import ../album
+import ../browsing
+import ../hunting
+import ../notes
+import ../rules/captions { listed }
+import ../rules/hunts { Guess, Hunt }
+import ../rules/photos { Photo }
+import ../scene/scene { Scene }
+
+pub view HuntBanner() {
+  hunt = hunting.current else return
+  photo = album.library.photo(hunt.photo)
+
+  <section class="hunt" class.found={hunt.is_found} aria-label="A memory to chase">
+    <div class="snapshot">
+      <div class="haze">
+        if photo is some(wanted) { <Scene photo={wanted}/> }
+      </div>
+    </div>
+    <div class="words">
+      if hunt.is_found and photo is some(wanted) {
+        <small>"Found it"</small>
+        <p>"{captions.photo_title(wanted)}, on {captions.dates(wanted.taken)}."</p>
+        <button class="primary" on.click={hunting.begin_another()}>"Chase another memory"</button>
+      } else {
+        <Clues hunt={hunt}/>
+      }
+    </div>
+    <button class="ghost icon" aria-label="Put this memory away" on.click={hunting.put_away()}>
+      <Icon name={icons.x}/>
+    </button>
+  </section>
+}
+
+view Clues(hunt: Hunt) {
+  fn search() {
+    notes.start_from(hunt.clues)
+    browsing.open(:likely)
+  }
+
+  <small>"All Dad remembers"</small>
+  <p>"“It was {listed(hunt.clues.map(clue => notes.phrase(clue)))}.”"</p>
+  <div class="row" tabindex="-1">
+    if hunt.clues.all(clue => notes.remembered.has(clue)) {
+      <span class="muted">
+        "Add what you can make out through the haze, then open the photo that looks right."
+      </span>
+    } else {
+      <button class="primary" on.click={search()}>"Search by this memory"</button>
+    }
+    <button class="ghost" on.click={hunting.begin_another()}>"Try another"</button>
+  </div>
+}
+
+pub view GuessButton(photo: Photo) {
+  var answer: Guess? = none
+
+  if @answer is some(given) {
+    <p class="reply" class.right={given == :right} role="status">{given.reply}</p>
+  } else if hunting.current is some(hunt) and not hunt.is_found {
+    <button class="primary" on.click={@answer = hunting.guess(hunt, photo)}>
+      "Is this the one, Dad?"
+    </button>
+  }
+}
