@@ -17,7 +17,7 @@ fn hair(person: Person, age: F64) -> Literal {
   if person == :theo { "#6b3f22" } else { "#2e1f1c" }
 }
 
-pub data Pose { season: Season, hue: F64, arms: F64, is_dressed_up: Bool }
+pub data Pose { season: Season?, hue: F64, arms: F64, is_dressed_up: Bool }
 
 pub view Figure(person: Person, age: F64, pose: Pose) {
   <g data-person={person.name}>

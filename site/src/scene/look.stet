@@ -14,18 +14,22 @@ pub table Land | ground: Literal | hill: Literal | leaf: Literal | deep_leaf: Li
   fresh        | "#9bd06f"       | "#b9de94"     | "#f7c3d4"     | "#8cc765"
   lush         | "#74b94f"       | "#9cc96a"     | "#4c9a48"     | "#367f40"
   turning      | "#c2ab58"       | "#cf9e5a"     | "#e98a35"     | "#c4562b"
+  faded        | "#b9b58f"       | "#cbc7a6"     | "#8d9b7c"     | "#75846a"
 }
 
-pub data Look { season: Season, light: Light, seed: u32 }
+// A print whose season isn't known is drawn without one, so that it can't mislead.
+pub data Look { season: Season?, light: Light, seed: u32 }
 
 pub fn Look.of(photo: Photo) -> Look {
   moment = photo.taken.middle()
-  var look = Look { season: calendar.season_of(moment), light: :bright, seed: photo.seed }
-  if photo.is_print() { return look }
+  season = calendar.season_of(moment)
+  if photo.is_print() {
+    is_sure = calendar.in_seasons(photo.taken, [season]) == [photo.taken]
+    return Look { season: if is_sure { season } else { none }, light: :bright, seed: photo.seed }
+  }
 
   is_cloudy = moment / calendar.day % 3 == 0
-  look.light = light_at(calendar.hour_of(moment), look.season, is_cloudy)
-  look
+  Look { season, light: light_at(calendar.hour_of(moment), season, is_cloudy), seed: photo.seed }
 }
 
 table light_at(hour: Int, season: Season, is_cloudy: Bool) -> Light {
@@ -39,7 +43,8 @@ table light_at(hour: Int, season: Season, is_cloudy: Bool) -> Light {
 }
 
 pub fn Look.land(self) -> Land {
-  match @season {
+  season = @season else return :faded
+  match season {
     :winter => :snowy
     :spring => :fresh
     :summer => :lush

@@ -9,3 +9,8 @@ test "a scene has the season and the light of its moment" {
 test "a print has no hour, so it's drawn by day" {
   expect Look.of(scan(1, "2018-01-01", "2018-01-02")).light == :bright
 }
+
+test "a print shows a season only if its whole range is in one" {
+  expect Look.of(scan(1, "2017-12-01", "2018-02-28")).season == :winter
+  expect Look.of(scan(1, "2018-01-01", "2018-12-31")).season is none
+}

@@ -60,7 +60,7 @@ pub view Pine(look: Look, x: F64, y: F64 = 85.0) {
 
 // Snow, petals or leaves in the air.
 pub view Flurry(look: Look) {
-  if look.season == :summer { return }
+  if look.season is none or look.season == :summer { return }
 
   count = if look.season == :winter { 26 } else { 8 }
   specks = List.filled_by(

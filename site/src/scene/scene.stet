@@ -60,7 +60,7 @@ fn standing_place(photo: Photo, index: Int) -> F64 {
 fn pose(photo: Photo, look: Look, person: Person, is_indoors: Bool) -> Pose {
   wave = look.roll(photo.id * 8 + Int(person), 0.0, 1.0)
   Pose {
-    season: if is_indoors { :spring } else { look.season },
+    season: if is_indoors { none } else { look.season },
     hue: F64((photo.taken.first / 86_400 * 47 + Int(person) * 83) % 360),
     arms: 12.0 + 135.0 * wave * wave * wave,
     is_dressed_up: photo.subject == :wedding,
