@@ -51,6 +51,7 @@ button:where(:not([class], [role]), .raised) { background: var(--card); box-shad
 @media (max-width: 50rem) {
   .app { display: block }
   .app > aside { position: static; height: auto; padding: 1rem; border-right: 0 }
-  .app > main { padding: 1rem }
+  .app > aside > section { display: none }
+  .app > main { padding: 1rem 1rem 4rem }
   .tiles { grid-template-columns: repeat(auto-fill, minmax(6.5rem, 1fr)); gap: .6rem }
 }

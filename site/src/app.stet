@@ -4,6 +4,7 @@ import ./views/dead_end { DeadEnd }
 import ./views/headline { Headline }
 import ./views/hunt { HuntBanner }
 import ./views/naming { Naming }
+import ./views/phone { PhoneQuestions }
 import ./views/recall { Recall }
 import ./views/shelves { Shelves }
 import ./views/timeline { Timeline }
@@ -25,6 +26,7 @@ view Page() {
       <DeadEnd/>
       <Shelves/>
     </main>
+    <PhoneQuestions/>
     <Viewer/>
     <Naming/>
     <ToastList/>

@@ -1,4 +1,4 @@
-// Which tab is open, and which page of the likely occasions.
+// Which tab is open, which page of the likely occasions, and whether a phone's sheet covers them.
 import ./notes
 import ./results
 import ./rules/library { Occasion }
@@ -12,6 +12,7 @@ pub table Shelf  | label: Str {
 }
 
 pub var shelf = Shelf.likely
+pub var is_sheet_open = false
 var wanted_start = 0
 
 pub live total = results.occasions.size
@@ -26,7 +27,12 @@ task begin_each_search_at_its_start {
   @wanted_start = 0
 }
 
-pub fn open(chosen: Shelf) { @shelf = chosen }
+pub fn open(chosen: Shelf) {
+  @shelf = chosen
+  @is_sheet_open = false
+}
+
+pub fn set_sheet_open(is_open: Bool) { @is_sheet_open = is_open }
 
 pub fn show_earlier() { turn_to(max(@start - page_size, 0)) }
 

@@ -1,6 +1,6 @@
 // Laying out the landmarks' names above the timeline. Positions are percentages of its width.
 
-pub const width = 20.0
+pub const width = 26.0
 
 // A flag that's flipped flies to the left of its pole, since it would run off the right end.
 pub data Flag { pole: F64, row: Int, is_flipped: Bool }
@@ -19,4 +19,4 @@ pub fn arrange(poles: [F64]) -> List<Flag> {
   flags
 }
 
-expect arrange([10.0, 12.0, 14.0, 31.0, 70.0, 95.0]).map(flag => flag.row) == [0, 1, 2, 0, 0, 1]
+expect arrange([10.0, 12.0, 14.0, 37.0, 70.0, 95.0]).map(flag => flag.row) == [0, 1, 2, 0, 0, 1]

@@ -57,5 +57,6 @@
 @media (max-width: 68rem) {
   .overview > * { grid-column: 1 / -1 }
   .legend { order: 1; display: flex; flex-wrap: wrap; gap: .1rem .8rem; margin: .4rem 0 }
+  .flag { padding: 0 .15rem; font-size: .75rem }
   .years button { font-size: min(.68rem, 2.2vw) }
 }

@@ -1,0 +1,31 @@
+// On a narrow screen the questions are in a sheet, so that the photos come first.
+import icons { Icon }
+import widgets/dialog { Sheet }
+import ../browsing
+import ../results
+import ./recall { Recall }
+
+pub view PhoneQuestions() {
+  <button class="primary opener" on.click={browsing.set_sheet_open(true)}>
+    <Icon name={icons.sliders_horizontal}/>"What do you remember?"
+  </button>
+  if browsing.is_sheet_open {
+    <Sheet
+      class="questions"
+      side={:bottom}
+      aria-label="What you remember"
+      on.close={browsing.set_sheet_open(false)}
+    >
+      <div class="answers">
+        <Recall/>
+        <button class="primary done" on.click={browsing.open(:likely)}>
+          if results.likely.is_empty() {
+            "See why nothing fits"
+          } else {
+            "Show {results.likely.size.with_noun("photo", "photos")}"
+          }
+        </button>
+      </div>
+    </Sheet>
+  }
+}

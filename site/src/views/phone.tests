@@ -1,0 +1,13 @@
+import test_tabs { css, open_tab }
+import ./tab_steps { his_photos }
+
+test "on a phone the questions are in a sheet, and nothing runs off the side" with test_tabs {
+  set_time_limit(120s)
+  tab = open_tab("/")
+  tab.resize(360, 740)
+  expect not tab.is_visible("Winter")
+  tab.click("What do you remember?")
+  for answer in ["Winter", "After the move", "Before the dog arrived"] { tab.click(answer) }
+  tab.click("Show {his_photos().size} photos")
+  expect not tab.is_visible("Winter") and not tab.overflows_horizontally(css("html"))
+}
