@@ -6,11 +6,15 @@
   --font-heading: "Iowan Old Style", "Palatino Linotype", Georgia, "Liberation Serif", serif;
   --page: light-dark(#fbf7f0, #1b1816);
   --panel: light-dark(#f3ebdd, #241f1b);
+  --frost: light-dark(#dce9f5, #22303f);
+  --glow: light-dark(#f8e6cf, #392a1f);
   --photo-paper: light-dark(#fff, #ddd5c8);
   --photo-shadow: 0 1px 3px #3a281450;
 }
 
 body { background: var(--page) }
+:root { scrollbar-gutter: stable }
+:root:has(:modal) { overflow: hidden }
 
 .app { display: grid; grid-template-columns: 21rem minmax(0, 1fr); min-height: 100dvh }
 
@@ -38,15 +42,17 @@ body { background: var(--page) }
 
 h1, h2, h3 { font-family: var(--font-heading); letter-spacing: 0 }
 h1, .headline h2 { margin: 0; font-size: 1.7rem }
-button:where(:not([class], [role]), .raised) { background: var(--card); box-shadow: 0 0 0 1px var(--border) }
+button:where(:not([class], [role])) { background: var(--card); box-shadow: 0 0 0 1px var(--border) }
 
+[role=tabpanel] { padding-top: 1rem }
 .tiles { display: grid; grid-template-columns: repeat(auto-fill, minmax(9rem, 1fr)); gap: .8rem; align-items: start }
 .cards { display: grid; grid-template-columns: repeat(auto-fill, minmax(14.5rem, 1fr)); gap: 1.5rem 1.25rem; margin-top: 1rem; outline: none }
 .cards figure { margin: 0 }
 .cards figcaption { display: grid; justify-items: start; gap: .25rem; margin-top: .6rem; color: var(--foreground); font-size: .92rem }
+.cards .row { --gap: .2rem }
 [data-collect][aria-pressed=true] svg { fill: #d63a4a; color: #d63a4a }
 .scene { display: block; width: 100%; height: auto; aspect-ratio: 4 / 3 }
-.scene.print { filter: sepia(.65) contrast(.9) }
+.scene.print { filter: sepia(.45) contrast(.92) }
 
 @media (max-width: 50rem) {
   .app { display: block }

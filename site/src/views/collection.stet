@@ -20,7 +20,7 @@ pub view Collection() {
     return
   }
 
-  <div class="row tools">
+  <div class="row">
     <button on.click={download_list()}><Icon name={icons.download}/>"Download the list"</button>
     <button class="ghost" on.click={notes.toggle_collected(notes.collected)}>
       "Put them all back"

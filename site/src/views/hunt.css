@@ -4,9 +4,10 @@
   gap: 1.5rem;
   padding: .9rem .7rem .9rem 1.25rem;
   border-radius: calc(var(--radius) * 1.5);
-  background: linear-gradient(105deg, light-dark(#dce9f5, #22303f), light-dark(#f8e6cf, #392a1f));
+  background: linear-gradient(105deg, var(--frost), var(--glow));
 }
 
+.hunt > button { align-self: start }
 .snapshot { align-self: center; padding: 6px 6px 14px; background: var(--photo-paper); box-shadow: var(--photo-shadow); rotate: -3deg }
 .haze { overflow: hidden }
 .haze :global(.scene) { filter: blur(3.5px) saturate(.9); scale: 1.06 }

@@ -1,4 +1,4 @@
-.occasions { list-style: none; margin: 0; padding: 0 }
+.occasions { list-style: none; margin: -1rem 0 0; padding: 0 }
 
 .occasion {
   display: grid;

@@ -7,6 +7,7 @@ import ../rules/library { Occasion }
 import ./collect_button { CollectButton }
 import ./naming { NameButton }
 import ./tile { Tile }
+import ../notes
 
 pub view Occasions() {
   <ol class="occasions">
@@ -42,7 +43,7 @@ view OccasionRow(occasion: Occasion) {
           aria-label="Collect the likely photos of {captions.dates(occasion.span())}"
           photos={@kept}
         >
-          "Collect {@kept.size}"
+          if notes.are_collected(@kept) { "Collected" } else { "Collect {@kept.size}" }
         </CollectButton>
       </div>
     </header>

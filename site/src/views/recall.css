@@ -2,7 +2,7 @@ section { display: grid; grid-template-columns: minmax(0, 1fr); gap: .5rem }
 h2 { margin: 0; font-size: 1.08rem }
 
 .seasons, .people { display: grid; grid-template-columns: repeat(4, minmax(0, 1fr)); gap: .4rem }
-.seasons button { flex-direction: column; gap: .2rem; height: auto; padding: .55rem 0; font-size: .82rem }
+.seasons button { flex-direction: column; gap: .2rem; height: auto; padding: .55rem 0; background: var(--card); font-size: .82rem }
 .seasons button :global(svg) { width: 1.25rem; height: 1.25rem; color: light-dark(var(--season), color-mix(in oklab, var(--season), white 40%)) }
 .seasons [aria-pressed=true] { border-color: transparent; background: var(--season); color: #fff }
 .seasons button[aria-pressed=true] :global(svg) { color: inherit }

@@ -33,12 +33,14 @@
   top: .4rem;
   right: .4rem;
   display: grid;
-  padding: .4rem;
+  place-items: center;
+  width: 1.8rem;
+  height: 1.8rem;
   border-radius: 50%;
   background: #ffffffe6;
   color: #4a3d33;
 }
 
 @media (hover: hover) {
-  .tile:not(:hover, :focus-within) .heart[aria-pressed=false] { opacity: .45 }
+  .tile:not(:hover, :focus-within) .heart[aria-pressed=false] { opacity: 0 }
 }
