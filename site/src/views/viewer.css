@@ -8,8 +8,9 @@
   max-height: calc(100dvh - 1.5rem);
 }
 
+.viewer > * { margin-block: 0 }
 .stage { justify-self: center; width: min(100%, max(18rem, (100dvh - 12rem) * 4 / 3)) }
-.details { display: flex; flex-direction: column; gap: .8rem }
+.details { display: flex; flex-direction: column; gap: .8rem; outline: none }
 header { display: flex; justify-content: space-between; align-items: start; gap: .5rem }
 h2 { font-size: 1.3rem; line-height: 1.2 }
 h3 { margin: 0; font-size: 1.05rem }

@@ -19,6 +19,18 @@ var opened: Photo? = none
 
 pub fn open(photo: Photo) { @opened = photo }
 
+// The picture has its own arrow keys. These are for when the focus is elsewhere in the dialog.
+fn step_by_key(key: Str, occasion: Occasion, current: Int) {
+  step = match key {
+    "ArrowLeft" => -1
+    "ArrowRight" => 1
+    else => return
+  }
+
+  index = occasion.photos.find_where(photo => photo.id == current) else return
+  open(occasion.photos.get(index + step) else return)
+}
+
 pub view Viewer() {
   photo = @opened else return
   position = album.library.position_of(photo.id) else panic("every photo has an occasion")
@@ -36,29 +48,8 @@ pub view Viewer() {
         <Scene photo={photo}/>
       </Zoomable>
     </div>
-    <div class="details">
-      <header>
-        <hgroup>
-          <h2>{captions.photo_title(photo)}</h2><p class="taken">{captions.photo_date(photo)}</p>
-        </hgroup>
-        <button class="ghost icon" aria-label="Close" on.click={@opened = none}>
-          <Icon name={icons.x}/>
-        </button>
-      </header>
-      if not notes.remembered.is_empty() { <Reason photo={photo}/> }
-      <div class="row">
-        <CollectButton photos={[photo]}>
-          if notes.are_collected([photo]) { "Collected" } else { "Collect" }
-        </CollectButton>
-        <GuessButton key={photo.id} photo={photo}/>
-      </div>
-      <div class="part">
-        <h3>{captions.occasion_title(occasion)}</h3>
-        <small class="muted">"Was the one you want taken before or after this?"</small>
-        <div class="row">
-          <Sides occasion={occasion.id()} name="this occasion"/><NameButton occasion={occasion}/>
-        </div>
-      </div>
+    <div class="details" on.keydown={step_by_key(event.key, occasion, photo.id)}>
+      <Details photo={photo} occasion={occasion}/>
       <div class="part neighbors">
         <Neighbor label="What came before" position={position - 1}/>
         <Neighbor label="What came after" position={position + 1}/>
@@ -68,19 +59,46 @@ pub view Viewer() {
   </Dialog>
 }
 
-view Reason(photo: Photo) {
-  <p class="reason" class.out={not results.current.keeps(photo)}>
-    match verdict.judge(photo, notes.remembered, album.library) {
-      :fits => "This fits everything you remember."
-      :could_fit(
-        parts
-      ) => "This print fits if it's from {listed(parts.map(captions.dates), conjunction: "or")}."
-      :ruled_out_by(
-        memories
-      ) => "This wasn't taken {listed(memories.map(it => "“{notes.phrase(it)}”"), conjunction: "or")}."
-      :ruled_out_together => "No one date in this print's range fits everything you remember."
+view Details(photo: Photo, occasion: Occasion) {
+  <header>
+    <hgroup>
+      <h2>{captions.photo_title(photo)}</h2><p class="taken">{captions.photo_date(photo)}</p>
+    </hgroup>
+    <button class="ghost icon" aria-label="Close" on.click={@opened = none}>
+      <Icon name={icons.x}/>
+    </button>
+  </header>
+  if not notes.remembered.is_empty() {
+    <p class="reason" class.out={not results.current.keeps(photo)}>{reason(photo)}</p>
+  }
+  <div class="row">
+    <CollectButton photos={[photo]}>
+      if notes.are_collected([photo]) { "Collected" } else { "Collect" }
+    </CollectButton>
+    <GuessButton key={photo.id} photo={photo}/>
+  </div>
+  <div class="part">
+    <h3>{captions.occasion_title(occasion)}</h3>
+    <small class="muted">"Was the one you want taken before or after this?"</small>
+    <div class="row">
+      <Sides occasion={occasion.id()} name="this occasion"/><NameButton occasion={occasion}/>
+    </div>
+  </div>
+}
+
+fn reason(photo: Photo) -> Text {
+  match verdict.judge(photo, notes.remembered, album.library) {
+    :fits => "This fits everything you remember."
+    :could_fit(parts) => {
+      dates = listed(parts.map(captions.dates), conjunction: "or")
+      "This print fits if it's from {dates}."
     }
-  </p>
+    :ruled_out_by(memories) => {
+      quoted = memories.map(memory => "“{notes.phrase(memory)}”")
+      "This wasn't taken {listed(quoted, conjunction: "or")}."
+    }
+    :ruled_out_together => "No one date in this print's range fits everything you remember."
+  }
 }
 
 view Neighbor(label: Str, position: Int) {
@@ -102,7 +120,12 @@ view Filmstrip(occasion: Occasion, current: Int) {
     Window.scroll_into_view("frame-{current}")
   }
 
-  <div class="filmstrip" role="group" aria-label="The whole occasion">
+  <div
+    class="filmstrip"
+    role="group"
+    aria-label="The whole occasion"
+    on.keydown={step_by_key(event.key, occasion, current)}
+  >
     for stack in occasion.stacks key stack[0].id {
       <div class="frames" class.burst={stack.size > 1}>
         for photo in stack {

@@ -29,10 +29,17 @@ test "the scene has the people and the subject of its record" {
 }
 
 test "the arrow keys go through an occasion, and its neighbors are a click away" {
+  set_time_limit(120s)
   (tab, photos) = (open_with_his_memory(), photos_on("2016-12-18"))
   open_photo(tab, photos[0])
   tab.press("right")
   expect tab.texts(css(".taken")) == [captions.photo_date(photos[1])]
+  tab.click(css("#frame-{photos[3].id}"))
+  tab.press("right")
+  expect tab.texts(css(".taken")) == [captions.photo_date(photos[4])]
+  tab.click("Collect")
+  tab.press("left")
+  expect tab.texts(css(".taken")) == [captions.photo_date(photos[3])]
   expect tab.texts(css(".neighbor small")) == ["17 Dec 2016", "24 Dec 2016"]
   tab.click("What came after")
   tab.click("Before this occasion")
