@@ -44,6 +44,7 @@ h1, h2, h3 { font-family: var(--font-heading); letter-spacing: 0 }
 h1, .headline h2 { margin: 0; font-size: 1.7rem }
 button:where(:not([class], [role])) { background: var(--card); box-shadow: 0 0 0 1px var(--border) }
 
+#headline { scroll-margin: 1rem }
 [role=tabpanel] { padding-top: 1rem }
 .tiles { display: grid; grid-template-columns: repeat(auto-fill, minmax(9rem, 1fr)); gap: .8rem; align-items: start }
 .cards { display: grid; grid-template-columns: repeat(auto-fill, minmax(14.5rem, 1fr)); gap: 1.5rem 1.25rem; margin-top: 1rem; outline: none }

@@ -25,6 +25,7 @@ task begin_each_search_at_its_start {
   restart on notes.remembered
 
   @wanted_start = 0
+  if @shelf == :likely { Window.scroll_into_view("headline") }
 }
 
 pub fn open(chosen: Shelf) {

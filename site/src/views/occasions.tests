@@ -1,4 +1,5 @@
 import test_tabs { css, open_tab }
+import ./tab_steps { his_photos, open_with_his_memory, photos_on }
 
 with test_tabs
 
@@ -10,4 +11,37 @@ test "the occasions are shown oldest first, a page at a time" {
   expect tab.is_visible("Occasions 16–30 of 726") and tab.count(css(".occasion")) == 15
   tab.click("Earlier")
   expect tab.is_visible("Occasions 1–15 of 726")
+}
+
+test "the pages between them show every likely photo, in a stack or by itself" {
+  set_time_limit(120s)
+  tab = open_with_his_memory()
+  var shown = 0
+  loop {
+    stacks = tab.texts(css(".stacked .tag")).filter_map(size => size.to_int())
+    shown += stacks.sum() + tab.count(css(".tile:not(.stacked)"))
+    if tab.is_disabled("Later") { break }
+    tab.click("Later")
+  }
+
+  expect shown == his_photos().size
+}
+
+test "a filter hides some of an occasion's photos, and leaves its date, title and size" {
+  (tab, photos) = (open_with_his_memory(), photos_on("2016-12-18"))
+  lines = css(".occasion:has([aria-label='Name the occasion of 18 Dec 2016']) :is(p, h3)")
+  heading: List<Text> = ["18 Dec 2016", "Sledding in the Alder Road garden"]
+  expect tab.texts(lines) == heading + ["{photos.size} photos"]
+  tab.click("Theo: not sure")
+  with_theo = photos.count(photo => photo.people.has(:theo))
+  expect tab.texts(lines) == heading + ["{with_theo} of {photos.size} photos"]
+}
+
+test "a new memory brings the count back into view" {
+  set_time_limit(120s)
+  tab = open_tab("/")
+  tab.click("Later")
+  expect tab.bounding_box(css("#headline")).y < 0.0
+  tab.click("Winter")
+  expect tab.bounding_box(css("#headline")).y >= 0.0
 }
