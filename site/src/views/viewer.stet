@@ -73,7 +73,7 @@ view Details(photo: Photo, occasion: Occasion) {
   }
   <div class="row">
     <CollectButton photos={[photo]}>
-      if notes.are_collected([photo]) { "Collected" } else { "Collect" }
+      if notes.book.collection.has(photo.id) { "Collected" } else { "Collect" }
     </CollectButton>
     <GuessButton key={photo.id} photo={photo}/>
   </div>
