@@ -1,8 +1,9 @@
 // Finding the memories that contradict each other.
 import ./library { Library }
 import ./memories { Memory }
-import ./search { is_possible, possible_dates }
+import ./search { Search, is_possible, possible_dates }
 import ./spans { Instant }
+import ./photos { Photo }
 
 spec fn can_all_be_right(memories: [Memory], library: Library) -> Bool {
   any t: Instant { is_possible(t, memories, library) }
@@ -47,4 +48,10 @@ pub fn find(library: Library, memories: [Memory]) -> List<Memory>? {
   }
 
   named
+}
+
+// Nobody is told that he has misremembered while there's a photo that fits all that he said.
+pub proof fn no_false_alarm(library: Library, memories: [Memory], photo: Photo) {
+  require library.photos.has(photo) and Search(library, memories).keeps(photo)
+  claim find(library, memories) is none
 }

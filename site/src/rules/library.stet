@@ -1,16 +1,17 @@
 // The photos, grouped. Other files can only read a Library, so nothing can regroup one.
 import ./calendar
-import ./grouping
+import ./grouping { has_no_gap }
 import ./photos { Photo, extent }
 import ./spans { Instant, Span }
 
 pub type Occasion { pub readonly photos: List<Photo>, pub readonly stacks: List<List<Photo>> }
-  claim not @photos.is_empty()
+  claim not @photos.is_empty() and has_no_gap(:occasion, @photos)
+  claim every stack in @stacks { not stack.is_empty() and has_no_gap(:stack, stack) }
   // Folding bursts into stacks neither loses a photo nor repeats one.
   claim @stacks.flat_map(stack => stack) == @photos
 
 fn Occasion.new(photos: [Photo]) -> Occasion {
-  require not photos.is_empty()
+  proved require not photos.is_empty() and has_no_gap(:occasion, photos)
 
   Occasion { photos, stacks: grouping.cut(photos, :stack) }
 }

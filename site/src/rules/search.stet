@@ -47,6 +47,7 @@ pub data Stack { size: Size, kept: List<Photo> }
 pub fn Search.sift(self, occasion: Occasion) -> List<Stack> {
   // A search only hides photos. It never joins two stacks, splits one or moves a photo.
   claim result.size == occasion.stacks.size
+  claim every i in 0..result.size { result[i].size == occasion.stacks[i].size }
   claim every i in 0..result.size {
     result[i].kept == occasion.stacks[i].filter(photo => @keeps(photo))
   }
