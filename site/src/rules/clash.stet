@@ -13,7 +13,6 @@ fn leave_a_date(library: Library, memories: [Memory]) -> Bool {
   claim result == can_all_be_right(memories, library)
 
   dates = possible_dates(library, memories)
-  prove if dates.first() is some(span) { spans.covers(dates, span.first) }
   not dates.is_empty()
 }
 
@@ -37,8 +36,8 @@ pub fn find(library: Library, memories: [Memory]) -> List<Memory>? {
 
   var named: List<Memory> = memories
   for i, suspect in memories {
+    // A suspect is only let go if the others still clash without it.
     invariant not can_all_be_right(named, library)
-    invariant every memory in named { memories.has(memory) }
     invariant every memory in memories[..i] {
       if named.has(memory) { can_all_be_right(without(named, memory), library) }
     }

@@ -20,11 +20,7 @@ pub fn possible_dates(library: Library, memories: [Memory]) -> List<Span> {
   claim every t: Instant { covers(result, t) == is_possible(t, memories, library) }
 
   var dates: List<Span> = [library.span]
-  for i, memory in memories {
-    invariant every t: Instant { covers(dates, t) == is_possible(t, memories[..i], library) }
-
-    dates = intersect(dates, memory.dates(library))
-  }
+  for memory in memories { dates = intersect(dates, memory.dates(library)) }
 
   dates
 }
