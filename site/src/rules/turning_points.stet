@@ -9,16 +9,14 @@ pub data TurningPoint { occasion: Occasion, reason: Text }
 // firsts of the library's first year, when everything is new.
 pub fn find(library: Library) -> List<TurningPoint> {
   dated = library.occasions.filter(occasion => not occasion.is_prints())
-  largest = dated
-    .max_by(occasion => occasion.stacks.count(stack => is_on_first_day(stack[0], occasion)))
-    ?.id()
+  largest = dated.filter(lasts_a_day).max_by(occasion => occasion.stacks.size)?.id()
   var points = List<TurningPoint>(), seen = Set<Text>()
   for occasion in dated {
     news = occasion.photos.flat_map(features).filter(feature => not seen.has(feature))
     for feature in news { seen.add(feature) }
 
     if occasion.id() == largest {
-      points.push(TurningPoint { occasion, reason: "The most photographed day" })
+      points.push(TurningPoint { occasion, reason: "A much-photographed day" })
     } else if news.first() is some(feature) and occasion.year() > dated[0].year() {
       points.push(TurningPoint { occasion, reason: "First dated photos {feature}" })
     }
@@ -27,8 +25,8 @@ pub fn find(library: Library) -> List<TurningPoint> {
   points
 }
 
-fn is_on_first_day(photo: Photo, occasion: Occasion) -> Bool {
-  calendar.date_of(photo.taken.first) == calendar.date_of(occasion.photos[0].taken.first)
+fn lasts_a_day(occasion: Occasion) -> Bool {
+  occasion.span().last - occasion.span().first < calendar.day
 }
 
 fn features(photo: Photo) -> List<Text> {

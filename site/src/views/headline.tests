@@ -3,7 +3,7 @@ import ./tab_steps { headline, his_photos, open_with_his_memory }
 
 with test_tabs
 
-test "starting over can be undone, along with what was answered since" {
+test "undoing a fresh start brings back just the earlier memories" {
   tab = open_with_his_memory()
   tab.click("Start over")
   expect headline(tab) == "5,763 photos could be the one"

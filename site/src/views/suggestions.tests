@@ -7,7 +7,7 @@ test "the turning points are the family's real ones, and can be used at once" {
   tab.click("Find more landmarks")
   (reasons, dates) = (tab.texts(css(".suggestions b")), tab.texts(css(".suggestions small")))
   for (reason, date) in [
-    ("The most photographed day", "14 Jun 2008"),
+    ("A much-photographed day", "14 Jun 2008"),
     ("First dated photos of Maya", "9 May 2011"),
     ("First dated photos of Theo", "27 Sep 2014"),
     ("First dated photos at the Alder Road house", "20 Aug 2016"),
