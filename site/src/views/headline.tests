@@ -12,3 +12,9 @@ test "undoing a fresh start brings back just the earlier memories" {
   tab.click("Undo")
   expect headline(tab) == "{his_photos().size} photos could be the one"
 }
+
+test "the tally counts only the occasions and prints that are left" {
+  prints = his_photos().count(photo => photo.is_print())
+  expect open_with_his_memory().texts(css("#tally"))
+    == ["From 32 of 726 occasions, with {prints} roughly dated prints"]
+}

@@ -1,4 +1,4 @@
-import test_tabs { css }
+import test_tabs { css, open_tab }
 import ../family/camera
 import ../family/story
 import ./tab_steps { days_of, his_photos, is_winter, open_with_his_memory }
@@ -47,4 +47,14 @@ test "a year leads to its first occasion, and a new memory leads back to the sta
   expect tab.texts(css(".occasion .date"))[0].ends_with("Jan 2018")
   tab.click("Maya: not sure")
   expect tab.texts(css(".occasion .date"))[0] == "About 2015–2017"
+}
+
+test "a landmark's flag stands where its lane begins, within its year" {
+  set_time_limit(120s)
+  tab = open_tab("/")
+  tab.click("After the move")
+  (pole, year) =
+    (tab.bounding_box(css(".flag", text: "the move")).x, tab.bounding_box("Go to 2016"))
+  expect (pole - tab.bounding_box(css(".track .band")).x).abs() < 1.0
+  expect year.x < pole < year.x + year.width
 }
