@@ -39,7 +39,7 @@ view Meadow(look: Look, children: view()) {
   <Hills look={look}/>
   <Ground look={look}/>
   <g transform="translate({look.roll(30, -8.0, 24.0)} 0)">children()</g>
-  <Tree look={look} x={look.roll(31, 118.0, 150.0)} size={1.2}/>
+  <Tree look={look} x={look.roll(31, 148.0, 158.0)} size={1.2}/>
 }
 
 view Woods(look: Look) {

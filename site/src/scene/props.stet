@@ -2,9 +2,7 @@
 import ../rules/photos { Subject }
 import ./look { Look }
 
-pub view Prop(subject: Subject, look: Look) {
-  hue = look.roll(60, 0.0, 360.0)
-
+pub view Prop(subject: Subject, look: Look, hue: F64) {
   <g data-subject={subject.name} transform="translate(130 108)">
     match subject {
       :snapshot => {}

@@ -1,5 +1,6 @@
 // A photo, drawn from its record on a stage of 160 by 120.
 import ../family/story
+import ../rules/calendar
 import ../rules/photos { Person, Photo }
 import ./backdrops { Backdrop }
 import ./figures { Figure, Head, Pose }
@@ -20,7 +21,7 @@ pub view Scene(photo: Photo) {
   >
     <g transform={if is_mirrored { "matrix(-1 0 0 1 160 0)" } else { "scale(1)" }}>
       <Backdrop place={photo.place} look={look}/>
-      <Prop subject={photo.subject} look={look}/>
+      <Prop subject={photo.subject} look={look} hue={hue_of_the_day(photo, Person.all.size)}/>
       for i, person in photo.people key person {
         <g transform="translate({standing_place(photo, i)} {106 + Int(person) % 4 * 2})">
           age = story.age_in_years(person, photo.taken.middle())
@@ -56,12 +57,17 @@ fn standing_place(photo: Photo, index: Int) -> F64 {
   middle + spacing * (F64(index) - F64(photo.people.size - 1) / 2.0)
 }
 
-// Clothes stay the same all day, and arms move from one frame of a burst to the next.
+// Clothes, kites and scarves keep their colors from one shot to the next.
+fn hue_of_the_day(photo: Photo, thing: Int) -> F64 {
+  F64((photo.taken.first / calendar.day * 47 + thing * 83) % 360)
+}
+
+// Arms move from one frame of a burst to the next.
 fn pose(photo: Photo, look: Look, person: Person, is_indoors: Bool) -> Pose {
   wave = look.roll(photo.id * 8 + Int(person), 0.0, 1.0)
   Pose {
     season: if is_indoors { none } else { look.season },
-    hue: F64((photo.taken.first / 86_400 * 47 + Int(person) * 83) % 360),
+    hue: hue_of_the_day(photo, Int(person)),
     arms: 12.0 + 135.0 * wave * wave * wave,
     is_dressed_up: photo.subject == :wedding,
   }
