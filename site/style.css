@@ -13,8 +13,6 @@
 }
 
 body { background: var(--page) }
-:root { scrollbar-gutter: stable }
-:root:has(:modal) { overflow: hidden }
 
 .app { display: grid; grid-template-columns: 21rem minmax(0, 1fr); min-height: 100dvh }
 

@@ -50,7 +50,7 @@ view Clues(hunt: Hunt) {
     } else {
       <button class="primary" on.click={search()}>"Search by this memory"</button>
     }
-    <button class="ghost" on.click={hunting.begin_another()}>"Try another memory"</button>
+    <button class="link" on.click={hunting.begin_another()}>"Try another memory"</button>
   </div>
 }
 
