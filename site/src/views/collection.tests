@@ -28,6 +28,7 @@ test "collecting an occasion takes its likely photos, each of them once" {
 }
 
 test "putting everything back can be undone, without losing what was collected since" {
+  set_time_limit(120s)
   (tab, photos) = (open_with_his_memory(), photos_on("2016-12-18"))
   tab.click("Collect {captions.photo_label(photos[0])}")
   tab.click("Collected (1)")

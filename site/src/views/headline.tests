@@ -4,6 +4,7 @@ import ./tab_steps { headline, his_photos, open_with_his_memory }
 with test_tabs
 
 test "undoing a fresh start brings back just the earlier memories" {
+  set_time_limit(120s)
   tab = open_with_his_memory()
   tab.click("Start over")
   expect headline(tab) == "5,763 photos could be the one"

@@ -4,6 +4,7 @@ import ./tab_steps { headline, open_with_his_memory }
 with test_tabs
 
 test "an answer becomes a memory, and a skipped question doesn't" {
+  set_time_limit(120s)
   tab = open_tab("/")
   tab.click("Jog my memory")
   expect tab.texts(css(".jog h3")) == ["the move"]

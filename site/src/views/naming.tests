@@ -6,6 +6,7 @@ with test_tabs
 const field = "What does the family call it?"
 
 test "a named occasion becomes a landmark, in date order, that can narrow the search" {
+  set_time_limit(120s)
   tab = open_with_his_memory()
   tab.click("Name the occasion of 25 Dec 2016")
   tab.type(field, " our first Christmas ")

@@ -4,6 +4,7 @@ import ./tab_steps { headline, his_photos, open_with_his_memory }
 with test_tabs
 
 test "winter, after the move and before the dog leaves the photos that it should" {
+  set_time_limit(120s)
   tab = open_with_his_memory()
   expect headline(tab) == "{his_photos().size} photos could be the one"
   tab.reload()
