@@ -12,6 +12,7 @@ pub table NameProblem | message: Str {
   taken               | "Another landmark already has that name."
 }
 
+// Each change is to one of the three parts, and claims to leave the other two alone.
 pub type Notebook {
   pub readonly memories: List<Memory> = [],
   // The name of each occasion that has been given one.
@@ -36,6 +37,8 @@ pub fn Notebook.memory_of(self, topic: Topic) -> Memory? {
 pub fn Notebook.remember(edit self, memory: Memory) {
   claim @memories.has(memory)
   claim every other in old @memories { other.topic() == memory.topic() or @memories.has(other) }
+  claim every other in @memories { other == memory or (old @memories).has(other) }
+  claim identical(@landmarks, old @landmarks) and identical(@collection, old @collection)
 
   if @memories.find_where(other => other.topic() == memory.topic()) is some(position) {
     @memories[position] = memory
@@ -46,14 +49,23 @@ pub fn Notebook.remember(edit self, memory: Memory) {
 
 pub fn Notebook.forget(edit self, topic: Topic) {
   claim @memories == (old @memories).filter(memory => memory.topic() != topic)
+  claim identical(@landmarks, old @landmarks) and identical(@collection, old @collection)
 
   @memories.retain(memory => memory.topic() != topic)
 }
 
-pub fn Notebook.forget_all(edit self) { @memories.clear() }
+pub fn Notebook.forget_all(edit self) {
+  claim @memories.is_empty()
+  claim identical(@landmarks, old @landmarks) and identical(@collection, old @collection)
+
+  @memories.clear()
+}
 
 pub fn Notebook.name(edit self, occasion: Int, typed: Str) fails NameProblem {
   claim if fails { identical(self, old self) }
+  claim if succeeds { @landmarks.get(occasion) == unicode.trim(typed) }
+  claim every id: Int { id == occasion or @landmarks.get(id) == (old @landmarks).get(id) }
+  claim identical(@memories, old @memories) and identical(@collection, old @collection)
 
   name = unicode.trim(typed)
   if name.is_empty() { fail NameProblem.blank }
@@ -66,9 +78,16 @@ pub fn Notebook.name(edit self, occasion: Int, typed: Str) fails NameProblem {
   @landmarks[occasion] = name
 }
 
-pub fn Notebook.unname(edit self, occasion: Int) { @landmarks.retain((id, _) => id != occasion) }
+pub fn Notebook.unname(edit self, occasion: Int) {
+  claim not @landmarks.has(occasion)
+  claim every id: Int { id == occasion or @landmarks.get(id) == (old @landmarks).get(id) }
+  claim identical(@memories, old @memories) and identical(@collection, old @collection)
+
+  @landmarks.retain((id, _) => id != occasion)
+}
 
 pub fn Notebook.collect(edit self, photos: [Int]) {
+  claim identical(@memories, old @memories) and identical(@landmarks, old @landmarks)
   claim every id: Int {
     @collection.has(id) == (old @collection.has(id) or photos.has(id))
   }
@@ -77,6 +96,7 @@ pub fn Notebook.collect(edit self, photos: [Int]) {
 }
 
 pub fn Notebook.put_back(edit self, photos: [Int]) {
+  claim identical(@memories, old @memories) and identical(@landmarks, old @landmarks)
   claim every id: Int {
     @collection.has(id) == (old @collection.has(id) and not photos.has(id))
   }

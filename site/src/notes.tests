@@ -1,0 +1,62 @@
+// The notebook's claims don't say which change a button makes, so these read back what's saved.
+import json
+import test_tabs { BrowserTab, css, open_blank_tab }
+import ./views/tab_steps { headline, photos_on }
+
+with test_tabs
+
+fn saved(tab: BrowserTab) -> (List<Memory>, List<Text>, Set<Int>) {
+  notebook = json.decode<Notebook>(tab.stored(:local, "notebook") else "")
+  (notebook.memories, notebook.landmarks.values(), notebook.collection)
+}
+
+fn open_with_saved(text: Str) -> BrowserTab {
+  tab = open_blank_tab()
+  tab.store(:local, "notebook", text)
+  tab.visit("/")
+  tab
+}
+
+test "each button changes its own part of the notebook, and leaves the other two" {
+  set_time_limit(120s)
+  (winter, with_theo) = (Memory.seasons([:winter]), Memory.person(:theo, true))
+  var start = Notebook()
+  start.remember(winter)
+  start.name(photos_on("2016-08-20")[0].id, "the move")
+  start.name(photos_on("2019-04-06")[0].id, "the dog")
+  start.collect([5, 900])
+  (tab, hearts) = (open_with_saved(json.encode(start)), Set.of([5, 900]))
+
+  tab.click("Start over")
+  expect saved(tab) == ([], ["the move", "the dog"], hearts)
+  tab.click("Undo")
+  tab.click("Theo: not sure")
+  expect saved(tab) == ([winter, with_theo], ["the move", "the dog"], hearts)
+  tab.click("Forget in winter")
+  expect saved(tab) == ([with_theo], ["the move", "the dog"], hearts)
+
+  tab.click("Rename the dog")
+  tab.type("What does the family call it?", "the puppy")
+  tab.click("Save landmark")
+  tab.click("Rename the move")
+  tab.click("Remove name")
+  expect saved(tab) == ([with_theo], ["the puppy"], hearts)
+
+  tab.click("Search by this memory")
+  clues = saved(tab).0
+  expect clues.size == 3 and saved(tab) == (clues, ["the puppy"], hearts)
+  tab.click("Collected (2)")
+  tab.click("Put them all back")
+  expect saved(tab) == (clues, ["the puppy"], Set<Int>())
+}
+
+test "a saved notebook with two memories on one topic isn't used" {
+  var notebook = Notebook()
+  notebook.remember(:person(:theo, true))
+  notebook.remember(:person(:maya, false))
+  tab = open_with_saved(json.encode(notebook))
+  expect tab.texts(css(".phrase")) == ["with Theo", "without Maya"]
+  tab.store(:local, "notebook", json.encode(notebook).replace("maya", "theo"))
+  tab.reload()
+  expect tab.count(css(".phrase")) == 0 and headline(tab) == "5,763 photos could be the one"
+}
