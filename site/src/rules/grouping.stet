@@ -12,6 +12,21 @@ pub type Group = occasion | stack
 pub fn continues(group: Group, earlier: Photo, later: Photo) -> Bool {
   // A vague date must never pull a print into an occasion that it may not be from.
   claim if result { earlier.is_print() == later.is_print() }
+  claim if earlier.is_print() {
+    result == (group == :occasion and earlier.taken == later.taken and earlier.place == later.place)
+  }
+
+  // README.md's limits are written out here, so that a slip in a constant breaks the proof.
+  spec seconds = later.taken.first - earlier.taken.last
+  spec are_dated = not earlier.is_print() and not later.is_print()
+  spec hours_allowed = if earlier.place.is_away and later.place.is_away { 30 } else { 4 }
+  claim if are_dated and group == :occasion {
+    result == (earlier.place.is_near(later.place) and seconds <= hours_allowed * 3600)
+  }
+
+  claim if are_dated and group == :stack {
+    result == (earlier.place == later.place and seconds <= 3)
+  }
 
   if earlier.is_print() or later.is_print() {
     return group == :occasion and earlier.taken == later.taken and earlier.place == later.place

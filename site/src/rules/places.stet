@@ -18,7 +18,13 @@ pub table Place | label: Str          | at: Str                    | east: Int |
 
 const nearby_kilometers = 10
 
-pub fn Place.is_near(self, other: Place) -> Bool {
-  (across, up) = (@east - other.east, @north - other.north)
+// No two places are between 5 and 13 km apart, so the limit can only be checked apart from the map.
+fn is_short_trip(across: Int, up: Int) -> Bool {
+  claim result == (across * across + up * up <= 10 * 10)
+
   across * across + up * up <= nearby_kilometers * nearby_kilometers
+}
+
+pub fn Place.is_near(self, other: Place) -> Bool {
+  is_short_trip(@east - other.east, @north - other.north)
 }
