@@ -22,3 +22,9 @@ test "the photos agree with the story" {
     if photo.place is :house | :garden { expect first >= story.moving_day }
   }
 }
+
+test "the stacks are the camera's bursts, whose frames share a scene" {
+  stacks = Library(all_photos()).occasions.flat_map(occasion => occasion.stacks)
+  expect stacks.all(stack => stack.all(photo => photo.seed == stack[0].seed))
+  expect stacks.size == Set.of(all_photos().map(photo => photo.seed)).size
+}

@@ -43,9 +43,22 @@ pub fn continues(group: Group, earlier: Photo, later: Photo) -> Bool {
 }
 
 // Prints go after all the dated photos, so that one can't fall inside an occasion and cut it in
-// two.
+// two. Those of one range go by place, so that an envelope's prints are side by side.
+spec fn comes_before(this: Photo, that: Photo) -> Bool {
+  if this.is_print() != that.is_print() { return that.is_print() }
+  if this.taken.first != that.taken.first { return this.taken.first < that.taken.first }
+  if this.taken.last != that.taken.last { return this.taken.last < that.taken.last }
+  if this.place != that.place { return Int(this.place) < Int(that.place) }
+  this.id < that.id
+}
+
+pub spec fn is_in_roll_order(roll: [Photo]) -> Bool {
+  every i in 1..roll.size { not comes_before(roll[i], roll[i - 1]) }
+}
+
 pub fn in_roll_order(photos: [Photo]) -> List<Photo> {
   claim is_permutation(result, photos)
+  claim is_in_roll_order(result)
 
   photos.sorted_by(it => (it.is_print(), it.taken.first, it.taken.last, Int(it.place), it.id))
 }
@@ -54,13 +67,19 @@ pub spec fn has_no_gap(group: Group, run: [Photo]) -> Bool {
   every i in 1..run.size { continues(group, run[i - 1], run[i]) }
 }
 
+pub spec fn are_parted_by_gaps(group: Group, runs: [List<Photo>]) -> Bool {
+  every i in 1..runs.size {
+    runs[i - 1].last() is some(end)
+      and runs[i].first() is some(start)
+      and not continues(group, end, start)
+  }
+}
+
 // Cuts the roll at every gap, and nowhere else.
 pub fn cut(roll: [Photo], group: Group) -> List<List<Photo>> {
   claim result.flat_map(run => run) == roll
   claim every run in result { not run.is_empty() and has_no_gap(group, run) }
-  claim every i in 1..result.size {
-    not continues(group, result[i - 1][result[i - 1].size - 1], result[i][0])
-  }
+  claim are_parted_by_gaps(group, result)
 
   var runs = List<List<Photo>>(), start = 0
   for i, photo in roll {

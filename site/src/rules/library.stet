@@ -1,6 +1,6 @@
 // The photos, grouped. Other files can only read a Library, so nothing can regroup one.
 import ./calendar
-import ./grouping { has_no_gap }
+import ./grouping { are_parted_by_gaps, has_no_gap, is_in_roll_order }
 import ./photos { Photo, extent }
 import ./spans { Instant, Span }
 
@@ -9,6 +9,8 @@ pub type Occasion { pub readonly photos: List<Photo>, pub readonly stacks: List<
   claim every stack in @stacks { not stack.is_empty() and has_no_gap(:stack, stack) }
   // Folding bursts into stacks neither loses a photo nor repeats one.
   claim @stacks.flat_map(stack => stack) == @photos
+  // No burst is split between two stacks.
+  claim are_parted_by_gaps(:stack, @stacks)
 
 fn Occasion.new(photos: [Photo]) -> Occasion {
   proved require not photos.is_empty() and has_no_gap(:occasion, photos)
@@ -52,6 +54,19 @@ pub type Library {
     @occasions.sum(occasion => occasion.photos.count_of(photo)) == @photos.count_of(photo)
   }
   claim every photo in @photos { @span.has(photo.taken.first) and @span.has(photo.taken.last) }
+  claim any photo in @photos { photo.taken.first == @span.first }
+  claim any photo in @photos { photo.taken.last == @span.last }
+  // The roll is cut nowhere but at a gap: the occasions can be laid end to end so that the photos
+  // are in order, with a gap at every join.
+  claim any runs: List<List<Photo>> {
+    is_permutation(@occasions.map(occasion => occasion.photos), runs)
+      and is_in_roll_order(runs.flat_map(run => run))
+      and are_parted_by_gaps(:occasion, runs)
+  }
+  // They're listed oldest first, with prints at the middle of their range.
+  claim every i in 1..@occasions.size {
+    @occasions[i - 1].span().middle() <= @occasions[i].span().middle()
+  }
 
 pub fn Library.new(photos: [Photo]) -> Library {
   require not photos.is_empty()
@@ -60,6 +75,7 @@ pub fn Library.new(photos: [Photo]) -> Library {
   runs = grouping.cut(grouping.in_roll_order(photos), :occasion)
   var occasions = List<Occasion>()
   for i, run in runs {
+    invariant occasions.map(occasion => occasion.photos) == runs[..i]
     invariant every photo: Photo {
       occasions.sum(it => it.photos.count_of(photo)) == runs[..i].flat_map(it => it).count_of(photo)
     }
@@ -67,7 +83,12 @@ pub fn Library.new(photos: [Photo]) -> Library {
     occasions.push(Occasion(run))
   }
 
+  spec unsorted = occasions
   occasions.sort_by(occasion => occasion.span().middle())
+  proof permutation_map(occasions, unsorted, occasion => occasion.photos)
+  prove is_permutation(occasions.map(occasion => occasion.photos), runs)
+  prove is_in_roll_order(runs.flat_map(run => run))
+  prove are_parted_by_gaps(:occasion, runs)
   Library { photos, occasions, span: extent(photos) }
 }
 

@@ -1,4 +1,5 @@
-import ./samples { ids, scan, shot }
+import random
+import ./samples { Steps, ids, roll_of, scan, shot }
 
 fn grouped(photos: [Photo]) -> List<List<Int>> {
   Library(photos).occasions.map(it => ids(it.photos))
@@ -55,4 +56,20 @@ test "photos up to three seconds apart fold into a stack" {
 test "prints are never taken for a burst" {
   library = Library([scan(1, "2015-01-01", "2015-01-01"), scan(2, "2015-01-01", "2015-01-01")])
   expect library.occasions[0].stacks.map(it => ids(it)) == [[1], [2]]
+}
+
+test "the order in which photos are handed in makes no difference" (steps: Steps, seed: u32) {
+  var shuffled = roll_of(steps), rng = random.new(seed)
+  rng.shuffle(edit shuffled)
+  expect Library(shuffled).occasions == Library(roll_of(steps)).occasions
+}
+
+test "dated occasions never overlap, and an envelope of prints is never split" (steps: Steps) {
+  occasions = Library(roll_of(steps)).occasions
+  dated = occasions.filter(it => not it.is_prints()).flat_map(it => it.photos)
+  times = dated.map(photo => photo.taken.first)
+  expect times == times.sorted()
+
+  envelopes = roll_of(steps).filter(it => it.is_print()).map(it => (it.taken, it.place))
+  expect occasions.count(it => it.is_prints()) == Set.of(envelopes).size
 }

@@ -64,7 +64,10 @@ pub fn Notebook.forget_all(edit self) {
 pub fn Notebook.name(edit self, occasion: Int, typed: Str) fails NameProblem {
   claim if fails { identical(self, old self) }
   claim if succeeds { @landmarks.get(occasion) == unicode.trim(typed) }
-  claim every id: Int { id == occasion or @landmarks.get(id) == (old @landmarks).get(id) }
+  claim every id: Int {
+    id == occasion or @landmarks.get(id) == (old @landmarks).get(id)
+  }
+
   claim identical(@memories, old @memories) and identical(@collection, old @collection)
 
   name = unicode.trim(typed)
@@ -80,7 +83,10 @@ pub fn Notebook.name(edit self, occasion: Int, typed: Str) fails NameProblem {
 
 pub fn Notebook.unname(edit self, occasion: Int) {
   claim not @landmarks.has(occasion)
-  claim every id: Int { id == occasion or @landmarks.get(id) == (old @landmarks).get(id) }
+  claim every id: Int {
+    id == occasion or @landmarks.get(id) == (old @landmarks).get(id)
+  }
+
   claim identical(@memories, old @memories) and identical(@collection, old @collection)
 
   @landmarks.retain((id, _) => id != occasion)

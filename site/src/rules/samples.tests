@@ -45,3 +45,47 @@ pub fn small_library() -> Library {
     scan(12, "2019-02-28", "2019-10-31", :farm, [:rose]),
   ])
 }
+
+// What a generated roll is made of. The pauses lie on each side of the limits, and there are few
+// places and people, so that ties and near misses are common.
+pub table Pause | seconds: Int {
+  instant       | 0
+  burst         | 3
+  over_burst    | 4
+  at_home       | 4 * 3600
+  over_at_home  | 4 * 3600 + 1
+  away          | 30 * 3600
+  over_away     | 30 * 3600 + 1
+  around        | 60 * 86_400
+}
+
+pub table Vagueness | seconds: Int {
+  exact             | 0
+  day               | 86_400
+  months            | 100 * 86_400
+}
+
+pub table Spot | place: Place {
+  home         | :flat
+  near_home    | :canal
+  away         | :beach
+}
+
+pub data Step { pause: Pause, vagueness: Vagueness, spot: Spot, has_maya: Bool }
+pub type Steps = List<Step> where 1 <= it.size <= 12
+
+// The roll starts in the last second of a winter.
+pub fn roll_of(steps: [Step]) -> List<Photo> {
+  var roll = List<Photo>(), now = at("2016-02-29 23:59:59")
+  for i, step in steps {
+    now += step.pause.seconds
+    roll.push(Photo {
+      id: i + 1,
+      taken: Span { first: now, last: now + step.vagueness.seconds },
+      place: step.spot.place,
+      people: if step.has_maya { [:maya] } else { [] },
+    })
+  }
+
+  roll
+}
