@@ -1,6 +1,6 @@
 // Days, months and seasons.
 import time { Date }
-import ./spans { Instant, Span, covers }
+import ./spans { Instant, Span, covers, is_tidy }
 
 pub const minute = 60
 pub const hour = 60 * minute
@@ -43,10 +43,13 @@ pub fn in_seasons(bounds: Span, seasons: [Season]) -> List<Span> {
     covers(result, t) == (bounds.has(t) and seasons.has(season_of(t)))
   }
 
+  claim is_tidy(result)
+
   var dates = List<Span>()
   var run_start = bounds.first.floor_div(day)
   for number in bounds.first.floor_div(day)..=bounds.last.floor_div(day) {
     invariant run_start <= number
+    invariant is_tidy(dates) and every span in dates { span.last + 1 < run_start * day }
     invariant every t: Instant {
       if bounds.has(t) and t < number * day {
         seasons.has(season_of(t)) == (covers(dates, t) or t >= run_start * day)

@@ -4,7 +4,7 @@ import ./calendar { Season, season_of }
 import ./library { Library, Occasion }
 import ./photos { Person, Photo, extent }
 import ./places { Place }
-import ./spans { Instant, Span, covers }
+import ./spans { Instant, Span, covers, is_tidy }
 
 pub const days_around = 60
 
@@ -81,6 +81,7 @@ pub spec fn Memory.leaves(self, library: Library, t: Instant) -> Bool {
 
 pub fn Memory.dates(self, library: Library) -> List<Span> {
   claim every t: Instant { covers(result, t) == @leaves(library, t) }
+  claim is_tidy(result)
 
   match self {
     :seasons(seasons) => calendar.in_seasons(library.span, seasons)

@@ -2,10 +2,10 @@
 import ./library { Library, Occasion }
 import ./memories { Memory }
 import ./photos { Photo }
-import ./spans { Instant, Span, covers, intersect }
+import ./spans { Instant, Span, covers, intersect, is_tidy }
 
 // A photo could be the one if some moment in its range fits all of the memories together.
-spec fn could_be(photo: Photo, memories: [Memory], library: Library) -> Bool {
+pub spec fn could_be(photo: Photo, memories: [Memory], library: Library) -> Bool {
   is_suited = every memory in memories { memory.suits(photo) }
   is_suited and any t: Instant {
     photo.taken.has(t) and every memory in memories { memory.allows(library, t) }
@@ -18,6 +18,7 @@ pub spec fn is_possible(t: Instant, memories: [Memory], library: Library) -> Boo
 
 pub fn possible_dates(library: Library, memories: [Memory]) -> List<Span> {
   claim every t: Instant { covers(result, t) == is_possible(t, memories, library) }
+  claim is_tidy(result)
 
   var dates: List<Span> = [library.span]
   for memory in memories { dates = intersect(dates, memory.dates(library)) }

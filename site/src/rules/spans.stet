@@ -15,12 +15,20 @@ pub fn Span.middle(self) -> Instant { @first + (@last - @first) / 2 }
 // The part of this span from `first` to `last`, as a set of dates, which may be empty.
 pub fn Span.between(self, first: Int, last: Int) -> List<Span> {
   claim every t: Instant { covers(result, t) == (@has(t) and first <= t <= last) }
+  claim result.size <= 1
 
   (start, end) = (max(first, @first), min(last, @last))
   if start <= end { [Span { first: start, last: end }] } else { [] }
 }
 
 pub fn covers(dates: [Span], instant: Instant) -> Bool { dates.any(span => span.has(instant)) }
+
+// The spans are in order with time between them, so no stretch of dates is given in two pieces.
+pub spec fn is_tidy(dates: [Span]) -> Bool {
+  every later in 0..dates.size {
+    every earlier in 0..later { dates[earlier].last + 1 < dates[later].first }
+  }
+}
 
 // Whether any part of this span is among the dates.
 pub fn Span.touches(self, dates: [Span]) -> Bool {
@@ -31,11 +39,42 @@ pub fn Span.touches(self, dates: [Span]) -> Bool {
 
 pub fn intersect(these: [Span], those: [Span]) -> List<Span> {
   claim every t: Instant { covers(result, t) == (covers(these, t) and covers(those, t)) }
+  claim if is_tidy(these) and is_tidy(those) { is_tidy(result) }
 
+  spec are_tidy = is_tidy(these) and is_tidy(those)
   var shared = List<Span>()
-  for this in these {
-    for that in those { shared.extend(this.between(that.first, that.last)) }
+  for i, this in these {
+    invariant if are_tidy { is_tidy(shared) }
+    invariant if are_tidy {
+      every span in shared { i > 0 and span.last <= these[i - 1].last }
+    }
+
+    for j, that in those {
+      invariant if are_tidy { is_tidy(shared) }
+      invariant if are_tidy {
+        every span in shared {
+          (i > 0 and span.last <= these[i - 1].last)
+            or (j > 0 and span.last <= min(this.last, those[j - 1].last))
+        }
+      }
+
+      shared.extend(this.between(that.first, that.last))
+    }
   }
 
   shared
+}
+
+// Tidy dates that make up exactly one span are that span.
+pub proof fn whole_span_is_one_piece(dates: [Span], whole: Span) {
+  require is_tidy(dates) and every t: Instant { covers(dates, t) == whole.has(t) }
+  claim dates == [whole]
+
+  prove covers(dates, whole.first) and covers(dates, whole.last)
+  prove covers(dates, dates[0].first) and covers(dates, dates[0].last)
+  prove dates[0].first == whole.first
+
+  if dates[0].last < whole.last { prove covers(dates, dates[0].last + 1) }
+  prove dates[0].last == whole.last
+  if dates.size > 1 { prove covers(dates, dates[1].first) }
 }

@@ -2,8 +2,8 @@
 import ./library { Library }
 import ./memories { Memory }
 import ./photos { Photo }
-import ./search { Search }
-import ./spans { Span, intersect }
+import ./search { Search, could_be }
+import ./spans { Instant, Span, covers, intersect, is_tidy }
 
 pub type Verdict =
   | fits
@@ -13,10 +13,56 @@ pub type Verdict =
   // Each memory fits some part of a print's range, but no part fits them all.
   | ruled_out_together
 
+// Whether the photo fits all the memories, supposing that it was taken at this moment.
+spec fn fits_at(t: Instant, photo: Photo, memories: [Memory], library: Library) -> Bool {
+  every memory in memories { memory.suits(photo) and memory.allows(library, t) }
+}
+
 pub fn judge(photo: Photo, memories: [Memory], library: Library) -> Verdict {
+  require library.photos.has(photo)
+
+  // The verdict never disagrees with the search.
+  claim (result is :fits | :could_fit(_)) == could_be(photo, memories, library)
+  claim (result is :fits) == (every t: Instant {
+    if photo.taken.has(t) { fits_at(t, photo, memories, library) }
+  })
+
+  claim if result is :could_fit(parts) {
+    is_tidy(parts) and every t: Instant {
+      covers(parts, t) == (photo.taken.has(t) and fits_at(t, photo, memories, library))
+    }
+  }
+
+  // Every memory that rules the photo out by itself is named, and no other.
+  claim every memory: Memory {
+    (result is :ruled_out_by(named) and named.has(memory))
+      == (memories.has(memory) and not could_be(photo, [memory], library))
+  }
+
+  claim if result is :ruled_out_by(named) { not named.is_empty() }
+
+  // A photo whose date is known is never spoken of as a print.
+  claim if result is :could_fit(_) | :ruled_out_together { photo.is_print() }
+
   search = Search(library, memories)
   if search.keeps(photo) {
     parts = intersect([photo.taken], search.dates)
+    prove every t: Instant {
+      if photo.taken.has(t) {
+        every memory in memories { memory.leaves(library, t) == memory.allows(library, t) }
+      }
+    }
+
+    prove every t: Instant {
+      covers(parts, t) == (photo.taken.has(t) and fits_at(t, photo, memories, library))
+    }
+
+    prove if (every t: Instant { covers(parts, t) == photo.taken.has(t) }) {
+      parts == [photo.taken]
+    } by {
+      spans.whole_span_is_one_piece(parts, photo.taken)
+    }
+
     return if parts == [photo.taken] { :fits } else { :could_fit(parts) }
   }
 
