@@ -4,8 +4,20 @@ import ./family/camera
 import ./rules/axis { Axis }
 import ./rules/calendar
 import ./rules/library { Library, Occasion }
+import ./rules/photos { Photo }
 
-pub live library = Library(camera.all_photos())
+// The photos come through a port, so that a test can show the page some that the family never took.
+pub port Roll {
+  photos() pure -> List<Photo>
+}
+
+pub data FamilyRoll {}
+
+pub FamilyRoll is Roll {
+  fn photos(self) -> List<Photo> { camera.all_photos() }
+}
+
+pub live library = Library(Roll.photos())
 pub live scale = Axis.of(@library.span)
 
 // Finds an occasion that the story is known to have.

@@ -1,5 +1,6 @@
 import widgets/toasts { ToastList }
 import widgets/tooltips { Tooltips }
+import ./album { FamilyRoll, Roll }
 import ./views/dead_end { DeadEnd }
 import ./views/headline { Headline }
 import ./views/hunt { HuntBanner }
@@ -9,6 +10,8 @@ import ./views/recall { Recall }
 import ./views/shelves { Shelves }
 import ./views/timeline { Timeline }
 import ./views/viewer { Viewer }
+
+with Roll = FamilyRoll {}
 
 view Page() {
   <div class="app">

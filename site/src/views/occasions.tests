@@ -1,4 +1,6 @@
-import test_tabs { css, open_tab }
+import test_tabs { BrowserTab, css, open_tab }
+import ../album { Roll }
+import ./odd_roll { OddRoll, odd_photo, odd_photos }
 import ./tab_steps { his_photos, open_with_his_memory, photos_on }
 
 with test_tabs
@@ -44,4 +46,36 @@ test "a new memory brings the count back into view" {
   expect tab.bounding_box(css("#headline")).y < 0.0
   tab.click("Winter")
   expect tab.bounding_box(css("#headline")).y >= 0.0
+}
+
+// The ids of the photos that have a tile.
+fn on_top(tab: BrowserTab) -> List<Int> {
+  odd_photos()
+    .filter(photo => tab.is_visible("Open {captions.photo_label(photo)}"))
+    .map(photo => photo.id)
+}
+
+test "a partly hidden stack keeps its size, under its first frame that fits"
+    with Roll = OddRoll {} {
+  tab = open_tab("/")
+  expect on_top(tab) == [1, 5, 6, 7, 9, 10, 11, 12]
+  tab.click("Maya: not sure")
+  expect on_top(tab) == [2, 6, 8] and tab.count(css(".tile")) == 3
+  expect tab.texts(css(".stacked .tag")) == ["4", "2"]
+  expect tab.texts(css(".share")) == ["3 of 6 photos", "1 of 2 photos"]
+  tab.click("Maya: in the picture")
+  expect on_top(tab) == [1, 5, 7, 9, 10, 11, 12]
+  tab.click("Maya: not in it")
+  tab.click("Winter")
+  expect on_top(tab) == [8, 9, 11] and tab.texts(css(".stacked .tag")) == ["2"]
+}
+
+test "a partly hidden stack gives the collection only frames that fit" with Roll = OddRoll {} {
+  tab = open_tab("/")
+  tab.click("Maya: not sure")
+  tab.click("Collect {captions.photo_label(odd_photo(8))}")
+  tab.click("Collect the likely photos of 1 Jul 2015")
+  tab.click("Collected (4)")
+  expect tab.texts(css(".collection small"))
+    == [2, 4, 6, 8].map(id => captions.photo_date(odd_photo(id)))
 }
