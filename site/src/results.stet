@@ -6,12 +6,8 @@ import ./rules/memories { Memory }
 import ./rules/search { Search }
 
 pub live current = Search(album.library, notes.remembered)
-pub live likely = album.library.photos.filter(photo => @current.keeps(photo))
-
-pub live occasions = album.library.occasions.filter(occasion => {
-  occasion.photos.any(photo => @current.keeps(photo))
-})
-
+pub live likely = @current.photos_in(album.library)
+pub live occasions = @current.occasions_in(album.library)
 pub live clashing: List<Memory> = clash.find(album.library, notes.remembered) else []
 
 pub fn count_for(memories: [Memory]) -> Int {

@@ -38,6 +38,30 @@ pub fn Search.keeps(self, photo: Photo) -> Bool {
   photo.taken.touches(@dates) and @memories.all(memory => memory.suits(photo))
 }
 
+pub fn Search.photos_in(self, library: Library) -> List<Photo> {
+  claim every photo: Photo {
+    result.count_of(photo) == if @keeps(photo) { library.photos.count_of(photo) } else { 0 }
+  }
+
+  library.photos.filter(photo => @keeps(photo))
+}
+
+// The library's own occasions, whole and in its order, but only those that have something to show.
+pub fn Search.occasions_in(self, library: Library) -> List<Occasion> {
+  claim every occasion in result {
+    library.occasions.has(occasion) and any photo in occasion.photos { @keeps(photo) }
+  }
+
+  // No photo that fits is lost, or listed twice.
+  claim every photo: Photo {
+    if @keeps(photo) {
+      result.sum(occasion => occasion.photos.count_of(photo)) == library.photos.count_of(photo)
+    }
+  }
+
+  library.occasions.filter(occasion => occasion.photos.any(photo => @keeps(photo)))
+}
+
 // What's left of one of an occasion's stacks, which has `size` photos in all.
 pub data Stack { size: Size, kept: List<Photo> }
 
@@ -49,10 +73,19 @@ pub fn Search.sift(self, occasion: Occasion) -> List<Stack> {
     result[i].kept == occasion.stacks[i].filter(photo => @keeps(photo))
   }
 
-  occasion.stacks.map(stack => Stack {
+  claim result.flat_map(stack => stack.kept) == occasion.photos.filter(photo => @keeps(photo))
+
+  stacks = occasion.stacks.map(stack => Stack {
     size: stack.size,
     kept: stack.filter(photo => @keeps(photo)),
   })
+
+  prove every n in 0..=stacks.size {
+    stacks[..n].flat_map(stack => stack.kept)
+      == occasion.stacks[..n].flat_map(stack => stack).filter(photo => @keeps(photo))
+  }
+
+  stacks
 }
 
 // Whoever forgets a memory that he isn't sure of never loses a photo by it.
