@@ -24,7 +24,12 @@ pub fn date_of(instant: Instant) -> Date { Date.from_day_number(instant.floor_di
 
 pub fn hour_of(instant: Instant) -> Int { instant.floor_mod(day) / hour }
 
-pub fn season_of(instant: Instant) -> Season { season_of_day(instant.floor_div(day)) }
+pub fn season_of(instant: Instant) -> Season {
+  // Each season has three months, and winter's begin with December.
+  claim result == [Season.winter, :spring, :summer, :autumn][date_of(instant).month % 12 / 3]
+
+  season_of_day(instant.floor_div(day))
+}
 
 fn season_of_day(number: time.DayNumber) -> Season {
   season_of_month(Date.from_day_number(number).month)

@@ -27,6 +27,9 @@ pub fn find(library: Library, memories: [Memory]) -> List<Memory>? {
     not can_all_be_right(named, library) and every memory in named { memories.has(memory) }
   }
 
+  // The page takes an empty list to mean that nothing clashes.
+  claim if result is some(named) { not named.is_empty() }
+
   // No innocent memory is blamed: without any one of those named, the others leave a date.
   claim if result is some(named) {
     every memory in named { can_all_be_right(without(named, memory), library) }

@@ -4,7 +4,7 @@ import ./calendar
 import ./library { Library }
 import ./memories { Memory }
 import ./photos { Photo }
-import ./search { Search }
+import ./search { is_kept_by }
 
 pub data Hunt { photo: Int, clues: List<Memory>, is_found: Bool = false }
 Hunt is Json
@@ -15,22 +15,18 @@ pub fn Hunt.for_photo(photo: Photo, landmarks: [Int], library: Library) -> Hunt 
   require not photo.is_print()
 
   var clues: List<Memory> = [:seasons([calendar.season_of(photo.taken.first)])]
-  if landmarks.last_where(id => is_true(:landmark(id, :after), photo, library)) is some(id) {
+  if landmarks.last_where(id => is_kept_by(:landmark(id, :after), photo, library)) is some(id) {
     clues.push(:landmark(id, :after))
   }
 
   // A landmark of prints could be on both sides of the photo, and is only used for one.
   unused = landmarks.filter(id => not clues.has(:landmark(id, :after)))
-  if unused.first_where(id => is_true(:landmark(id, :before), photo, library)) is some(id) {
+  if unused.first_where(id => is_kept_by(:landmark(id, :before), photo, library)) is some(id) {
     clues.push(:landmark(id, :before))
   }
 
   if photo.people.last() is some(person) { clues.push(:person(person, true)) }
   Hunt { photo: photo.id, clues }
-}
-
-fn is_true(clue: Memory, photo: Photo, library: Library) -> Bool {
-  Search(library, [clue]).keeps(photo)
 }
 
 pub table Guess | reply: Str {

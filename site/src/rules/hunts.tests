@@ -1,4 +1,5 @@
 import ./samples { shot, small_library, the_dog, the_move }
+import ./search { Search }
 
 test "a hunt's clues use the nearest landmarks" {
   library = small_library()

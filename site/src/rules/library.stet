@@ -93,6 +93,9 @@ pub fn Library.new(photos: [Photo]) -> Library {
 }
 
 pub fn Library.occasion(self, id: Int) -> read Occasion? {
+  claim (result is none) == (every occasion in @occasions { occasion.photos[0].id != id })
+  claim if result is some(found) { @occasions.has(found) and found.photos[0].id == id }
+
   @occasions.first_where(occasion => occasion.id() == id)
 }
 
@@ -100,5 +103,10 @@ pub fn Library.photo(self, id: Int) -> read Photo? { @photos.first_where(photo =
 
 // The position of the occasion that a photo belongs to.
 pub fn Library.position_of(self, photo_id: Int) -> Size? {
+  claim every photo in @photos { photo.id != photo_id or result is not none }
+  claim if result is some(position) {
+    position < @occasions.size and any photo in @occasions[position].photos { photo.id == photo_id }
+  }
+
   @occasions.find_where(occasion => occasion.photos.any(photo => photo.id == photo_id))
 }

@@ -1,7 +1,9 @@
 // Narrowing the library by several memories at once.
+import ./calendar { Season, season_of }
 import ./library { Library, Occasion }
 import ./memories { Memory }
-import ./photos { Photo }
+import ./photos { Person, Photo }
+import ./places { Place }
 import ./spans { Instant, Span, covers, intersect, is_tidy }
 
 // A photo could be the one if some moment in its range fits all of the memories together.
@@ -36,6 +38,10 @@ pub fn Search.new(library: Library, memories: [Memory]) -> Search {
 
 pub fn Search.keeps(self, photo: Photo) -> Bool {
   photo.taken.touches(@dates) and @memories.all(memory => memory.suits(photo))
+}
+
+pub fn is_kept_by(memory: Memory, photo: Photo, library: Library) -> Bool {
+  Search(library, [memory]).keeps(photo)
 }
 
 pub fn Search.photos_in(self, library: Library) -> List<Photo> {
@@ -100,4 +106,50 @@ pub proof fn forgetting_loses_nothing(library: Library, all: [Memory], fewer: [M
 pub proof fn vagueness_loses_nothing(search: Search, photo: Photo, range: Span) {
   require range.has(photo.taken.first) and range.has(photo.taken.last)
   claim if search.keeps(photo) { search.keeps(Photo { ..photo, taken: range }) }
+}
+
+// The next two say what one memory keeps without using `suits` or `allows`, which `could_be` relies
+// on.
+pub proof fn memories_mean_what_they_say(library: Library, photo: Photo) {
+  require library.photos.has(photo)
+  claim every who: Person {
+    is_kept_by(:person(who, true), photo, library) == photo.people.has(who)
+  }
+
+  claim every who: Person {
+    is_kept_by(:person(who, false), photo, library) != photo.people.has(who)
+  }
+
+  claim every places: List<Place> {
+    is_kept_by(:places(places), photo, library) == places.has(photo.place)
+  }
+
+  claim every seasons: List<Season> {
+    is_kept_by(:seasons(seasons), photo, library)
+      == (any t: Instant { photo.taken.has(t) and seasons.has(season_of(t)) })
+  }
+}
+
+pub proof fn landmarks_mean_what_they_say(
+  library: Library,
+  photo: Photo,
+  id: Int,
+  landmark: Occasion,
+) {
+  require library.photos.has(photo) and library.occasion(id) == landmark
+  claim is_kept_by(:landmark(id, :before), photo, library)
+    == (every own in landmark.photos { photo.taken.first < own.taken.last })
+  claim is_kept_by(:landmark(id, :after), photo, library)
+    == (every own in landmark.photos { photo.taken.last > own.taken.first })
+
+  spec sixty_days = 60 * 24 * 3600
+  spec is_too_early = every own in landmark.photos {
+    photo.taken.last < own.taken.first - sixty_days
+  }
+
+  spec is_too_late = every own in landmark.photos {
+    photo.taken.first > own.taken.last + sixty_days
+  }
+
+  claim is_kept_by(:landmark(id, :around), photo, library) == not (is_too_early or is_too_late)
 }

@@ -2,7 +2,7 @@
 import ./library { Library }
 import ./memories { Memory }
 import ./photos { Photo }
-import ./search { Search, could_be }
+import ./search { Search, could_be, is_kept_by }
 import ./spans { Instant, Span, covers, intersect, is_tidy }
 
 pub type Verdict =
@@ -66,6 +66,6 @@ pub fn judge(photo: Photo, memories: [Memory], library: Library) -> Verdict {
     return if parts == [photo.taken] { :fits } else { :could_fit(parts) }
   }
 
-  against = memories.filter(memory => not Search(library, [memory]).keeps(photo))
+  against = memories.filter(memory => not is_kept_by(memory, photo, library))
   if against.is_empty() { :ruled_out_together } else { :ruled_out_by(against) }
 }
