@@ -4,7 +4,7 @@ import ./calendar
 import ./library { Library }
 import ./memories { Memory }
 import ./photos { Photo }
-import ./search { is_kept_by }
+import ./search { could_be, is_kept_by }
 
 pub data Hunt { photo: Int, clues: List<Memory>, is_found: Bool = false }
 Hunt is Json
@@ -13,6 +13,9 @@ Hunt is Json
 // occasions' ids, oldest first.
 pub fn Hunt.for_photo(photo: Photo, landmarks: [Int], library: Library) -> Hunt {
   require not photo.is_print()
+
+  // A hunt can always be won by searching for all of its clues.
+  claim if library.photos.has(photo) { could_be(photo, result.clues, library) }
 
   var clues: List<Memory> = [:seasons([calendar.season_of(photo.taken.first)])]
   if landmarks.last_where(id => is_kept_by(:landmark(id, :after), photo, library)) is some(id) {

@@ -7,7 +7,20 @@ import ./spans { Instant }
 // Either answer has to leave some of the likely photos. Of the occasions that split them fairly, a
 // named landmark is the easiest to answer about, and then one with a memorable subject.
 pub fn next(library: Library, likely: [Photo], notebook: Notebook, skipped: [Int]) -> Occasion? {
+  claim if result is some(asked) {
+    not skipped.has(asked.id()) and notebook.memory_of(:landmark(asked.id())) is none
+  }
+
+  claim if result is some(asked) {
+    (any photo in likely { photo.taken.last < asked.span().first })
+      and (any photo in likely { photo.taken.first > asked.span().last })
+  }
+
   times = likely.filter(photo => not photo.is_print()).map(photo => photo.taken.first).sorted()
+  prove every time in times {
+    any photo in likely { photo.taken.first == time and photo.taken.last == time }
+  }
+
   candidates = library.occasions.filter(occasion => {
     is_asked =
       skipped.has(occasion.id()) or notebook.memory_of(:landmark(occasion.id())) is not none
@@ -22,6 +35,14 @@ pub fn next(library: Library, likely: [Photo], notebook: Notebook, skipped: [Int
 }
 
 fn smaller_side(times: [Instant], occasion: Occasion) -> Int {
+  claim if result > 0 {
+    any time in times { time < occasion.span().first }
+  }
+
+  claim if result > 0 {
+    any time in times { time > occasion.span().last }
+  }
+
   span = occasion.span()
   earlier = times.partition_point(time => time < span.first)
   later = times.size - times.partition_point(time => time <= span.last)
