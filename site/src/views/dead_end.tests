@@ -1,5 +1,7 @@
 import test_tabs { css, open_tab, role }
-import ./tab_steps { headline, his_photos, open_with_his_memory }
+import ../album { Roll }
+import ./odd_roll { OddRoll, odd_photo }
+import ./tab_steps { headline, his_photos, open_photo, open_with_his_memory }
 
 with test_tabs
 
@@ -28,4 +30,37 @@ test "possible dates with no photos aren't called a contradiction" {
   tab.click(role(:option, "Gull Bay"))
   expect tab.texts(css(".dead-end h3")) == ["The dates are possible, but no photo fits"]
   expect tab.texts(css(".dead-end li span"))[1..3] == ["still leaves none", "still leaves none"]
+}
+
+test "a memory that leaves no date by itself is named alone" with Roll = OddRoll {} {
+  tab = open_tab("/")
+  for answer in ["Winter", "After the dog arrived"] { tab.click(answer) }
+  expect tab.texts(css(".contradiction p"))
+    == ["No date in this library is “after the dog arrived”."]
+}
+
+test "three memories are all named when any two could be right" with Roll = OddRoll {} {
+  tab = open_tab("/")
+  open_photo(tab, odd_photo(9))
+  tab.click("Before this occasion")
+  tab.click("Close")
+  for answer in ["Winter", "After the move"] { tab.click(answer) }
+  named: List<Text> = ["before the prints of Jan–Nov 2016", "in winter", "after the move"]
+  expect tab.texts(css(".contradiction p"))
+    == ["No date in this library is “{named[0]}”, “{named[1]}” and “{named[2]}” all at once."]
+  expect tab.texts(css(".clashing .phrase")) == named
+  expect tab.texts(css(".contradiction button")) == named.map(phrase => "Let go of “{phrase}”")
+}
+
+test "separate contradictions are named one at a time" {
+  tab = open_tab("/")
+  for answer in ["Winter", "Around the move", "Before the dog arrived", "Biscuit: not sure"] {
+    tab.click(answer)
+  }
+
+  expect tab.texts(css(".clashing .phrase")) == ["before the dog arrived", "with Biscuit"]
+  tab.click("Let go of “with Biscuit”")
+  expect tab.texts(css(".clashing .phrase")) == ["in winter", "around the move"]
+  tab.click("Let go of “in winter”")
+  expect tab.count(css(".dead-end")) == 0
 }

@@ -1,6 +1,9 @@
 import test_tabs { BrowserTab, css, open_tab }
 import ../album { Roll }
-import ./odd_roll { OddRoll, odd_photo, odd_photos }
+import ../rules/library { Library }
+import ../rules/photos { Photo }
+import ../rules/samples { Steps, roll_of }
+import ./odd_roll { OddRoll, odd_photo, odd_photos, story_days }
 import ./tab_steps { his_photos, open_with_his_memory, photos_on }
 
 with test_tabs
@@ -78,4 +81,28 @@ test "a partly hidden stack gives the collection only frames that fit" with Roll
   tab.click("Collected (4)")
   expect tab.texts(css(".collection small"))
     == [2, 4, 6, 8].map(id => captions.photo_date(odd_photo(id)))
+}
+
+fn whole_roll(steps: Steps) -> List<Photo> { roll_of(steps) + story_days(steps.size + 1) }
+
+test "in any roll, each stack with a photo that fits has a tile" (steps: Steps)
+    with Roll = OddRoll { roll: whole_roll(steps) } {
+  set_time_limit(120s)
+  tab = open_tab("/")
+  for (button, is_there) in [("Maya: not sure", true), ("Maya: in the picture", false)] {
+    tab.click(button)
+    var rows = 0
+    for occasion in Library(whole_roll(steps)).occasions {
+      sizes = occasion.stacks
+        .filter(stack => stack.any(photo => photo.people.has(:maya) == is_there))
+        .map(stack => stack.size)
+      if sizes.is_empty() { continue }
+      rows += 1
+      expect tab.count(css(".occasion:nth-child({rows}) .tile")) == sizes.size
+      expect tab.texts(css(".occasion:nth-child({rows}) .stacked .tag"))
+        == sizes.filter(size => size > 1).map(size => "{size}")
+    }
+
+    expect tab.count(css(".occasion")) == rows
+  }
 }

@@ -16,17 +16,22 @@ pub fn odd_photos() -> List<Photo> {
     shot(7, "2015-11-30 23:59:59", :flat, [:ana]),
     shot(8, "2015-12-01 00:00:01", :flat, [:maya]),
     scan(9, "2016-01-01", "2016-11-30", :farm, [:rose]),
-    // The page needs these three days of the story.
-    shot(10, "2016-08-20 12:00:00", :house, [:dad]),
-    shot(11, "2018-02-03 12:00:00", :garden, [:dad]),
-    shot(12, "2019-04-06 12:00:00", :house, [:biscuit]),
+  ] + story_days(10)
+}
+
+// The page needs these three days in any roll, for its first landmarks and its first hunt.
+pub fn story_days(first_id: Int) -> List<Photo> {
+  [
+    shot(first_id, "2016-08-20 12:00:00", :house, [:dad]),
+    shot(first_id + 1, "2018-02-03 12:00:00", :garden, [:dad]),
+    shot(first_id + 2, "2019-04-06 12:00:00", :house, [:biscuit]),
   ]
 }
 
 pub fn odd_photo(id: Int) -> Photo { odd_photos()[id - 1] }
 
-pub data OddRoll {}
+pub data OddRoll { roll: List<Photo> = odd_photos() }
 
 pub OddRoll is Roll {
-  fn photos(self) -> List<Photo> { odd_photos() }
+  fn photos(self) -> List<Photo> { @roll }
 }

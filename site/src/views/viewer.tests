@@ -1,5 +1,7 @@
-import test_tabs { css }
+import test_tabs { css, open_tab }
+import ../album { Roll }
 import ../rules/captions
+import ./odd_roll { OddRoll, odd_photo }
 import ./tab_steps { open_photo, open_with_his_memory, photos_on }
 
 with test_tabs
@@ -53,4 +55,29 @@ test "a print says which parts of its range keep it in" {
   tab.click(css(".occasion:first-child .tile:first-child .picture"))
   expect tab.texts(css(".reason"))
     == ["This print fits if it's from Dec 2016 – Feb 2017 or Dec 2017."]
+}
+
+test "each frame of a burst has its own verdict, naming all that's against it"
+    with Roll = OddRoll {} {
+  tab = open_tab("/")
+  for answer in ["Maya: not sure", "Summer", "Theo: not sure"] { tab.click(answer) }
+  open_photo(tab, odd_photo(4))
+  expect tab.texts(css(".reason:not(.out)")) == ["This fits everything you remember."]
+  expect tab.count(css(".burst .frame")) == 4
+  expect tab.attribute(css(".frame:not(.dimmed)"), "id") == "frame-4"
+  tab.click(css("#frame-2"))
+  expect tab.texts(css(".reason.out")) == ["This wasn't taken “with Theo”."]
+  tab.click(css("#frame-3"))
+  expect tab.texts(css(".reason.out")) == ["This wasn't taken “with Maya” or “with Theo”."]
+}
+
+test "a print that fits each memory but not both has neither blamed" with Roll = OddRoll {} {
+  tab = open_tab("/")
+  tab.click("Winter")
+  tab.click("Collect {captions.photo_label(odd_photo(9))}")
+  tab.click("After the move")
+  tab.click("Collected (1)")
+  open_photo(tab, odd_photo(9))
+  expect tab.texts(css(".reason.out"))
+    == ["No one date in this print's range fits everything you remember."]
 }
