@@ -5,6 +5,11 @@ test "the library is the one that people's saved ids refer to" {
   expect library.photos.size == 5763 and library.occasions.size == 726
   expect library.photos.count(photo => photo.is_print()) == 65
   expect library.photos.sum(photo => Int(photo.seed) % 1000 * photo.id) == 8_227_046_518
+  expect library.photos.sum(it => (it.taken.first + it.taken.last + Int(it.place)) * it.id)
+    == 53_056_070_688_896_926
+
+  // Landmarks and memories are saved by their occasions' ids.
+  expect library.occasions.sum(occasion => occasion.id() * occasion.photos.size) == 16_567_032
 }
 
 test "each photo has its own id, and is in just one stack of one occasion" {
