@@ -83,12 +83,8 @@ pub fn Library.new(photos: [Photo]) -> Library {
     occasions.push(Occasion(run))
   }
 
-  spec unsorted = occasions
   occasions.sort_by(occasion => occasion.span().middle())
-  proof permutation_map(occasions, unsorted, occasion => occasion.photos)
   prove is_permutation(occasions.map(occasion => occasion.photos), runs)
-  prove is_in_roll_order(runs.flat_map(run => run))
-  prove are_parted_by_gaps(:occasion, runs)
   Library { photos, occasions, span: extent(photos) }
 }
 

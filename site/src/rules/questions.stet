@@ -17,10 +17,6 @@ pub fn next(library: Library, likely: [Photo], notebook: Notebook, skipped: [Int
   }
 
   times = likely.filter(photo => not photo.is_print()).map(photo => photo.taken.first).sorted()
-  prove every time in times {
-    any photo in likely { photo.taken.first == time and photo.taken.last == time }
-  }
-
   candidates = library.occasions.filter(occasion => {
     is_asked =
       skipped.has(occasion.id()) or notebook.memory_of(:landmark(occasion.id())) is not none

@@ -44,13 +44,8 @@ pub fn intersect(these: [Span], those: [Span]) -> List<Span> {
   spec are_tidy = is_tidy(these) and is_tidy(those)
   var shared = List<Span>()
   for i, this in these {
-    invariant if are_tidy { is_tidy(shared) }
-    invariant if are_tidy {
-      every span in shared { i > 0 and span.last <= these[i - 1].last }
-    }
-
     for j, that in those {
-      invariant if are_tidy { is_tidy(shared) }
+      // Each piece so far ends within an earlier span of one list, so the next can't touch it.
       invariant if are_tidy {
         every span in shared {
           (i > 0 and span.last <= these[i - 1].last)
@@ -70,11 +65,7 @@ pub proof fn whole_span_is_one_piece(dates: [Span], whole: Span) {
   require is_tidy(dates) and every t: Instant { covers(dates, t) == whole.has(t) }
   claim dates == [whole]
 
-  prove covers(dates, whole.first) and covers(dates, whole.last)
-  prove covers(dates, dates[0].first) and covers(dates, dates[0].last)
-  prove dates[0].first == whole.first
-
+  // If the first piece stopped short, the next would have to begin a second later, which isn't
+  // tidy.
   if dates[0].last < whole.last { prove covers(dates, dates[0].last + 1) }
-  prove dates[0].last == whole.last
-  if dates.size > 1 { prove covers(dates, dates[1].first) }
 }

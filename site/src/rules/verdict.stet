@@ -47,6 +47,8 @@ pub fn judge(photo: Photo, memories: [Memory], library: Library) -> Verdict {
   search = Search(library, memories)
   if search.keeps(photo) {
     parts = intersect([photo.taken], search.dates)
+
+    // A person or a place leaves the whole range of any photo that it suits.
     prove every t: Instant {
       if photo.taken.has(t) {
         every memory in memories { memory.leaves(library, t) == memory.allows(library, t) }
