@@ -12,7 +12,7 @@ live store = storage.slot("notebook", first_notebook())
 
 pub live book = @store.value
 pub live remembered = @book.memories
-pub live collected = album.library.photos.filter(photo => @book.collection.has(photo.id))
+pub live collected = album.library.in_date_order(@book.collection)
 
 // Oldest first, each with its name.
 pub live landmarks = album.library.occasions.filter_map(occasion => {

@@ -97,6 +97,17 @@ pub fn Library.occasion(self, id: Int) -> read Occasion? {
 
 pub fn Library.photo(self, id: Int) -> read Photo? { @photos.first_where(photo => photo.id == id) }
 
+// The photos that have these ids, oldest first, with prints at the middle of their range.
+pub fn Library.in_date_order(self, ids: Set<Int>) -> List<Photo> {
+  claim every photo: Photo {
+    result.count_of(photo) == if ids.has(photo.id) { @photos.count_of(photo) } else { 0 }
+  }
+
+  claim every i in 1..result.size { result[i - 1].taken.middle() <= result[i].taken.middle() }
+
+  @photos.filter(photo => ids.has(photo.id)).sorted_by(photo => photo.taken.middle())
+}
+
 // The position of the occasion that a photo belongs to.
 pub fn Library.position_of(self, photo_id: Int) -> Size? {
   claim every photo in @photos { photo.id != photo_id or result is not none }

@@ -10,7 +10,11 @@ pub fn Span.at(instant: Instant) -> Span { Span { first: instant, last: instant 
 
 pub fn Span.has(self, instant: Int) -> Bool { @first <= instant <= @last }
 
-pub fn Span.middle(self) -> Instant { @first + (@last - @first) / 2 }
+pub fn Span.middle(self) -> Instant {
+  claim 0 <= (@last - result) - (result - @first) <= 1
+
+  @first + (@last - @first) / 2
+}
 
 // The part of this span from `first` to `last`, as a set of dates, which may be empty.
 pub fn Span.between(self, first: Int, last: Int) -> List<Span> {

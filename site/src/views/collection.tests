@@ -1,6 +1,8 @@
 import test_tabs { css, open_tab }
+import ../album { Roll }
 import ../rules/captions
-import ./tab_steps { open_with_his_memory, photos_on }
+import ./odd_roll { OddRoll, odd_photo }
+import ./tab_steps { open_photo, open_with_his_memory, photos_on }
 
 with test_tabs
 
@@ -38,4 +40,24 @@ test "putting everything back can be undone, without losing what was collected s
   tab.click("Collect {captions.photo_label(photos[1])}")
   tab.click("Undo")
   expect tab.is_visible("Collected (2)")
+}
+
+test "a heart collects or puts back only its own photo" with Roll = OddRoll {} {
+  tab = open_tab("/")
+  for id in [11, 1, 6, 5, 6] { tab.click("Collect {captions.photo_label(odd_photo(id))}") }
+  open_photo(tab, odd_photo(7))
+  tab.click("Collect")
+  tab.click("Close")
+  tab.click("Collected (4)")
+  tab.click("Download the list")
+  expect tab.downloads()[0].text()
+    == [1, 5, 7, 11].map(id => "Photo {id}: {captions.photo_label(odd_photo(id))}\n").join("")
+}
+
+test "the collection is in date order, with a print at the middle of its range" {
+  tab = open_with_his_memory()
+  tab.click("Collect {captions.photo_label(photos_on("2016-12-18")[0])}")
+  tab.click(css(".occasion:first-child .tile:first-child .heart"))
+  tab.click("Collected (2)")
+  expect tab.texts(css(".collection small")) == ["About 2015–2017", "18 Dec 2016, 16:36:35"]
 }
