@@ -1,5 +1,6 @@
 import test_tabs { css, open_tab, role }
-import ./tab_steps { headline, his_photos, open_with_his_memory }
+import ../family/camera
+import ./tab_steps { days_of, headline, his_photos, open_with_his_memory }
 
 with test_tabs
 
@@ -22,6 +23,18 @@ test "a person goes from in the picture, to not in it, to not sure" {
   expect headline(tab) == "{photos.size - with_theo} photos could be the one"
   tab.click("Theo: not in it")
   expect headline(tab) == "{photos.size} photos could be the one"
+}
+
+test "either of two seasons will do, and each can be taken back alone" {
+  set_time_limit(120s)
+  (tab, photos) = (open_tab("/"), camera.all_photos())
+  tab.click("Spring")
+  tab.click("Autumn")
+  either = photos.count(photo => days_of(photo).any(day => day.month is 3..=5 | 9..=11))
+  expect headline(tab) == "{either.with_commas()} photos could be the one"
+  tab.click("Spring")
+  autumn = photos.count(photo => days_of(photo).any(day => day.month is 9..=11))
+  expect headline(tab) == "{autumn.with_commas()} photos could be the one"
 }
 
 test "either of two places will do" {

@@ -29,6 +29,14 @@ test "a lane is drawn over the dates that its memory leaves" {
   expect tab.attribute(css(".track .band"), "width") == "124.4"
 }
 
+test "a lane shows its own memory's dates, whatever the others leave" {
+  tab = open_with_his_memory()
+
+  // The 22 years begin and end in winter, so they have parts of 23.
+  expect tab.count(css(".lane:has([aria-label='Forget in winter']) .band")) == 23
+  expect tab.attribute(css(".lane:has([aria-label='Forget after the move']) .band"), "x") == "139.6"
+}
+
 test "the bars count the likely photos of each month, over the three possible winters" {
   tab = open_with_his_memory()
   expect tab.count(css("g.possible .band")) == 3
