@@ -17,6 +17,10 @@ fn leave_a_date(library: Library, memories: [Memory]) -> Bool {
 }
 
 pub fn without(memories: [Memory], dropped: Memory) -> List<Memory> {
+  claim every memory: Memory {
+    result.has(memory) == (memories.has(memory) and memory != dropped)
+  }
+
   memories.filter(memory => memory != dropped)
 }
 

@@ -27,3 +27,18 @@ test "a notebook reads back as it was saved" (memories: List<Memory>) {
   notebook.name(2, "the move")
   expect json.decode<Notebook>(json.encode(notebook)) == notebook
 }
+
+test "the seasons, the places, each person and each landmark are separate topics" {
+  var notebook = Notebook()
+  first_thoughts: List<Memory> = [:seasons([:winter]), :places([:farm]), :person(:ana, true)]
+  second_thoughts: List<Memory> = [
+    :seasons([:spring]),
+    :places([:lake]),
+    :person(:ana, false),
+    :person(:joe, false),
+    :landmark(2, :after),
+  ]
+
+  for memory in first_thoughts + second_thoughts { notebook.remember(memory) }
+  expect notebook.memories == second_thoughts
+}
