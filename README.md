@@ -19,23 +19,35 @@ It's written in Stet, whose pages are experimental, and has been tried only in C
 
 **Every photo belongs to exactly one occasion.** A new occasion starts after a pause of over 4 hours (30 hours when the family is staying away), or a journey of over 10 km. Photos at one place that are up to 3 seconds apart fold into a stack. Scanned prints are grouped only with prints of the same range and place.
 
-- Proved: occasions and stacks neither lose nor repeat a photo, and none has a gap inside it. The roll is cut nowhere but at a gap, and a print is never joined to a dated photo.
-- Only tested: the thresholds that make a gap, the order of the photos and the occasions, and that ids are unique.
+- Proved of every `Library`: its occasions and their stacks neither lose nor repeat a photo. The photos are put in time order, with the prints apart, and are cut into occasions and then stacks at every gap and nowhere else. A gap is just what's described above, with those numbers, so a print is never joined to a dated photo. The occasions are oldest first.
+- Only tested: which places on the map are near each other and which are away, that a print is a photo with a range of dates, and that the family's photos have unique ids.
 
 **Filtering never changes the grouping.** The library is grouped once, and other files can only read it.
 
-- Proved: a search leaves an occasion with the same stacks, and only hides photos in them.
+- Proved: a search leaves an occasion with the same stacks, and only hides photos in them. The occasions that it lists are the library's own, and each has a photo that fits. Their stacks hold every photo that fits, once.
+- Only tested: that the page draws those occasions in order, with a tile for each stack that has a photo that fits. The frames of the family's bursts all have the same people, so some tests give the page other photos, through the `Roll` port.
 
 **A print stays in whenever any part of its range could fit.** One moment has to fit all the memories together. So a print from January to November 2016 isn't "in winter, after the move" of that August.
 
 - Proved: a photo is kept exactly when its people and place suit every memory, and some moment in its range fits them all. Forgetting a memory never loses a photo, and nor does making its date vaguer.
-- Only tested, since the claims share them with the code: which months make a season, what it means for people and places to suit, and finding a landmark by its id.
+- Proved: which months make a season, and which photos each kind of memory keeps, including the 60 days of "around". A landmark is found by its first photo's id.
+- Proved: the verdict on an opened photo agrees with the search. It says that the photo fits just when its whole range does, and if only some does, it gives exactly those parts, in order. It names every memory that rules the photo out by itself, and no other.
+- Only tested: turning a moment into a date, and putting the verdict into words.
 
 **Contradictory memories are named when they leave no possible dates.** A person or a place leaves only the dates from its first photo to its last, so "with Biscuit" contradicts "before the dog arrived". If there are separate contradictions, they're named one at a time.
 
 - Proved: memories are named exactly when no date in the library fits them all. Those named are the searcher's own and can't all be right, but without any one of them the others could be. None is named while a photo fits.
+- Only tested: that the page shows all of those named, and the number of photos that it promises for letting one go.
 
-It's also proved that the notebook has one memory for each topic, and that collecting photos or putting them back affects no others. All that the page draws and counts is only tested, as are saving, the turning points, the questions and the hunts. The look of the scenes was checked by eye.
+**A change to the memories, the landmarks or the collection leaves the other two alone.** So "Start over" keeps the names and the hearts.
+
+- Proved of each of the `Notebook`'s seven changes, and a new one would need the same claim. Changing one memory, name or collected photo affects no other, and no topic has two memories. The collection lists just the collected photos, in date order.
+- Checked at run time: a saved notebook that has two memories on one topic isn't used.
+- Only tested: which change each button makes, what counts as one topic, which names are refused, and saving.
+
+It's also proved that the clues of a hunt that the page makes up never rule out its photo, and that a question is never about an occasion that was skipped or answered, and has likely photos on both sides. That a question is found at all is only tested, as are Dad's first hunt, judging a guess and the turning points.
+
+Every proof stops at the edge of site/src/rules. What the page passes to the rules, and all that it draws and counts, is only tested. A rule's `require`, such as that a photo to be judged is in the library, is checked at run time wherever it isn't proved. The look of the scenes was checked by eye.
 
 ## Where the brief is silent
 
@@ -44,6 +56,7 @@ It's also proved that the notebook has one memory for each topic, and that colle
 - Any one of the chosen seasons or places will do, but every person has to fit.
 - A first visit has "the move" and "the dog arrived" already named. Removing a name keeps any memory of that occasion, which then goes by its date.
 - Prints are listed at the middle of their range. They show a season only if their whole range is in it.
+- A stack that's partly hidden still shows its full size, with its first frame that fits on top.
 - The heart on a stack collects its top photo. A collected photo stays, with a note, when a memory rules it out.
 - What's saved refers to photos by id, so the made-up library has to stay the same. A test pins it.
 
