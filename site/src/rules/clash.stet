@@ -9,10 +9,16 @@ spec fn can_all_be_right(memories: [Memory], library: Library) -> Bool {
   any t: Instant { is_possible(t, memories, library) }
 }
 
+proof fn fewer_can_be_right(library: Library, all: [Memory], fewer: [Memory]) {
+  require can_all_be_right(all, library) and every memory in fewer { all.has(memory) }
+  claim can_all_be_right(fewer, library)
+}
+
 fn leave_a_date(library: Library, memories: [Memory]) -> Bool {
   claim result == can_all_be_right(memories, library)
 
   dates = possible_dates(library, memories)
+  prove if dates.first() is some(span) { is_possible(span.first, memories, library) }
   not dates.is_empty()
 }
 
@@ -50,6 +56,12 @@ pub fn find(library: Library, memories: [Memory]) -> List<Memory>? {
     }
 
     others = without(named, suspect)
+    prove every memory in memories[..i] {
+      if others.has(memory) { can_all_be_right(without(others, memory), library) }
+    } by {
+      fewer_can_be_right(library, without(named, memory), without(others, memory))
+    }
+
     if not leave_a_date(library, others) { named = others }
   }
 

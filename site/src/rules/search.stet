@@ -1,7 +1,7 @@
 // Narrowing the library by several memories at once.
 import ./calendar { Season, season_of }
 import ./library { Library, Occasion }
-import ./memories { Memory }
+import ./memories { Memory, is_on_side }
 import ./photos { Person, Photo }
 import ./places { Place }
 import ./spans { Instant, Span, covers, intersect, is_tidy }
@@ -41,6 +41,12 @@ pub fn Search.keeps(self, photo: Photo) -> Bool {
 }
 
 pub fn is_kept_by(memory: Memory, photo: Photo, library: Library) -> Bool {
+  claim if library.photos.has(photo) {
+    result
+      == (memory.suits(photo)
+        and any t: Instant { photo.taken.has(t) and memory.allows(library, t) })
+  }
+
   Search(library, [memory]).keeps(photo)
 }
 
@@ -152,4 +158,12 @@ pub proof fn landmarks_mean_what_they_say(
   }
 
   claim is_kept_by(:landmark(id, :around), photo, library) == not (is_too_early or is_too_late)
+
+  // The moment that's likeliest to fit is the photo's first for "before", and its last for "after".
+  prove is_kept_by(:landmark(id, :before), photo, library)
+    == is_on_side(photo.taken.first, :before, landmark)
+  prove is_kept_by(:landmark(id, :after), photo, library)
+    == is_on_side(photo.taken.last, :after, landmark)
+  prove is_too_early == (photo.taken.last < landmark.span().first - sixty_days)
+  prove is_too_late == (photo.taken.first > landmark.span().last + sixty_days)
 }
