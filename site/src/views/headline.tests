@@ -1,4 +1,4 @@
-import test_tabs { css }
+import test_tabs { css, open_tab }
 import ./tab_steps { headline, his_photos, open_with_his_memory }
 
 with test_tabs
@@ -12,6 +12,15 @@ test "undoing a fresh start brings back just the earlier memories" {
   tab.click("Maya: not sure")
   tab.click("Undo")
   expect headline(tab) == "{his_photos().size} photos could be the one"
+}
+
+test "undoing a fresh start keeps a memory that another tab has added since" {
+  (first, second) = (open_tab("/"), open_tab("/"))
+  first.click("Summer")
+  first.click("Start over")
+  second.click("Joe: not sure")
+  first.click("Undo")
+  expect second.texts(css(".phrase")).sorted() == ["in summer", "with Joe"]
 }
 
 test "the tally counts only the occasions and prints that are left" {
