@@ -33,14 +33,14 @@ pub fn remember(memory: Memory) { @store.change(it => it.remember(memory)) }
 
 pub fn forget(topic: Topic) { @store.change(it => it.forget(topic)) }
 
-pub action start_from(memories: List<Memory>) {
+pub action start_from(clues: List<Memory>) {
   restart if running
 
-  earlier = copy @remembered
-  replace_memories(memories)
-  if earlier.all(memory => memories.has(memory)) { return }
+  earlier = copy @book
+  replace_memories(clues)
+  if earlier.memories.all(memory => clues.has(memory)) { return }
   if await toasts.show_with_button("Your earlier memories were set aside.", "Undo") {
-    replace_memories(earlier)
+    @store.change(it => it.bring_back(earlier, clues))
   }
 }
 

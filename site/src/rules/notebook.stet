@@ -61,6 +61,26 @@ pub fn Notebook.forget_all(edit self) {
   @memories.clear()
 }
 
+// Undoes a fresh start, which had put `clues` in place of the memories in `earlier`.
+pub fn Notebook.bring_back(edit self, earlier: Notebook, clues: [Memory]) {
+  // Nothing that has been said since is lost.
+  claim every memory in old @memories { clues.has(memory) or @memories.has(memory) }
+
+  // An earlier memory comes back, unless there has been a second thought about it.
+  claim every memory in earlier.memories {
+    @memories.has(memory)
+      or any newer in old @memories { not clues.has(newer) and newer.topic() == memory.topic() }
+  }
+
+  claim every memory in @memories {
+    earlier.memories.has(memory) or ((old @memories).has(memory) and not clues.has(memory))
+  }
+
+  claim identical(@landmarks, old @landmarks) and identical(@collection, old @collection)
+
+  @memories = earlier.memories
+}
+
 pub fn Notebook.name(edit self, occasion: Int, typed: Str) fails NameProblem {
   claim if fails { identical(self, old self) }
   claim if succeeds { @landmarks.get(occasion) == unicode.trim(typed) }
