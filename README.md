@@ -41,7 +41,8 @@ It's written in Stet, whose pages are experimental, and has been tried only in C
 
 **A change to the memories, the landmarks or the collection leaves the other two alone.** So "Start over" keeps the names and the hearts.
 
-- Proved of each of the `Notebook`'s seven changes, and a new one would need the same claim. Changing one memory, name or collected photo affects no other, and no topic has two memories. The collection lists just the collected photos, in date order.
+- Proved of each of the `Notebook`'s eight changes, and a new one would need the same claim. Changing one memory, name or collected photo affects no other, and no topic has two memories. The collection lists just the collected photos, in date order.
+- Proved: undoing a fresh start keeps every memory but the clues that it began with. It brings back each earlier memory, unless there's a newer one on its topic, and adds no other.
 - Checked at run time: a saved notebook that has two memories on one topic isn't used.
 - Only tested: which change each button makes, what counts as one topic, which names are refused, and saving.
 

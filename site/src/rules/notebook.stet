@@ -78,7 +78,10 @@ pub fn Notebook.bring_back(edit self, earlier: Notebook, clues: [Memory]) {
 
   claim identical(@landmarks, old @landmarks) and identical(@collection, old @collection)
 
-  @memories = earlier.memories
+  @memories.retain(memory => not clues.has(memory))
+  for memory in earlier.memories {
+    if @memory_of(memory.topic()) is none { @memories.push(memory) }
+  }
 }
 
 pub fn Notebook.name(edit self, occasion: Int, typed: Str) fails NameProblem {

@@ -3,7 +3,7 @@ import ./tab_steps { headline, his_photos, open_with_his_memory }
 
 with test_tabs
 
-test "undoing a fresh start brings back just the earlier memories" {
+test "undoing a fresh start brings back the earlier memories, beside any newer ones" {
   set_time_limit(120s)
   tab = open_with_his_memory()
   tab.click("Start over")
@@ -11,7 +11,17 @@ test "undoing a fresh start brings back just the earlier memories" {
   expect tab.texts(css("#tally")) == ["From 726 of 726 occasions, with 65 roughly dated prints"]
   tab.click("Maya: not sure")
   tab.click("Undo")
-  expect headline(tab) == "{his_photos().size} photos could be the one"
+  with_maya = his_photos().count(photo => photo.people.has(:maya))
+  expect headline(tab) == "{with_maya} photos could be the one"
+}
+
+test "undoing a search by Dad's memory drops his clues, but not a second thought about one" {
+  tab = open_tab("/")
+  for button in ["Summer", "Before the move", "Search by this memory", "Around the move", "Undo"] {
+    tab.click(button)
+  }
+
+  expect tab.texts(css(".phrase")) == ["around the move", "in summer"]
 }
 
 test "undoing a fresh start keeps a memory that another tab has added since" {
