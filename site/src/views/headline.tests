@@ -33,6 +33,12 @@ test "undoing a fresh start keeps a memory that another tab has added since" {
   expect second.texts(css(".phrase")).sorted() == ["in summer", "with Joe"]
 }
 
+test "a fresh start can still be undone after a search by Dad's memory" {
+  tab = open_tab("/")
+  for button in ["Summer", "Start over", "Search by this memory", "Undo"] { tab.click(button) }
+  expect tab.texts(css(".phrase")) == ["in summer"]
+}
+
 test "the tally counts only the occasions and prints that are left" {
   prints = his_photos().count(photo => photo.is_print())
   expect open_with_his_memory().texts(css("#tally"))
