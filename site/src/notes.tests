@@ -1,6 +1,8 @@
 // The notebook's claims don't say which change a button makes, so these read back what's saved.
 import json
 import test_tabs { BrowserTab, css, open_blank_tab }
+import ./album { Roll }
+import ./views/odd_roll { OddRoll }
 import ./views/tab_steps { headline, photos_on }
 
 with test_tabs
@@ -48,6 +50,36 @@ test "each button changes its own part of the notebook, and leaves the other two
   tab.click("Collected (2)")
   tab.click("Put them all back")
   expect saved(tab) == (clues, ["the puppy"], Set<Int>())
+}
+
+// The buttons that offer an Undo.
+type Eraser = start_over | search_by_clues | heart | put_all_back
+
+table button_of(eraser: Eraser) -> Text {
+  :start_over      => "Start over"
+  :search_by_clues => "Search by this memory"
+  :heart           => css(".collection figure:first-child .heart")
+  :put_all_back    => "Put them all back"
+}
+
+test "whatever any two buttons take away can all be brought back" with Roll = OddRoll {} {
+  var start = Notebook()
+  start.remember(:seasons([:summer]))
+  start.remember(:person(:maya, true))
+  start.collect([1, 5, 6])
+  tab = open_with_saved(json.encode(start))
+  tab.click("Collected (3)")
+  for button in [button_of(each(Eraser.all)), button_of(each(Eraser.all))] {
+    if tab.is_visible(button) and tab.is_enabled(button) { tab.click(button) }
+  }
+
+  // F8 leads to the newest Undo.
+  for _ in 0..tab.count("Undo") {
+    tab.press("f8")
+    tab.press("enter")
+  }
+
+  expect saved(tab) == (start.memories, [], start.collection)
 }
 
 test "a saved notebook with two memories on one topic isn't used" {
