@@ -59,6 +59,7 @@ Every proof stops at the edge of site/src/rules. What the page passes to the rul
 - Prints are listed at the middle of their range. They show a season only if their whole range is in it.
 - A stack that's partly hidden still shows its full size, with its first frame that fits on top.
 - The heart on a stack collects its top photo. A collected photo stays, with a note, when a memory rules it out.
+- "Start over", "Search by this memory" and putting photos back can be undone for ten seconds. Undo keeps whatever was said or collected since, and two fresh starts in that time are undone together.
 - What's saved refers to photos by id, so the made-up library has to stay the same. A test pins it.
 
 ## The code

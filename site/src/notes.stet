@@ -8,7 +8,10 @@ import ./rules/notebook { Notebook }
 import ./rules/photos { Photo }
 import ./rules/phrases
 
+data FreshStart { earlier: Notebook, clues: List<Memory> }
+
 live store = storage.slot("notebook", first_notebook())
+var undoable: FreshStart? = none
 
 pub live book = @store.value
 pub live remembered = @book.memories
@@ -33,15 +36,19 @@ pub fn remember(memory: Memory) { @store.change(it => it.remember(memory)) }
 
 pub fn forget(topic: Topic) { @store.change(it => it.forget(topic)) }
 
+// If the last fresh start can still be undone, the new Undo takes back both.
 pub action start_from(clues: List<Memory>) {
   restart if running
 
-  earlier = copy @book
+  var earlier = copy @book
+  if @undoable.take() is some(last) { earlier.bring_back(last.earlier, last.clues) }
   replace_memories(clues)
   if earlier.memories.all(memory => clues.has(memory)) { return }
-  if await toasts.show_with_button("Your earlier memories were set aside.", "Undo") {
-    @store.change(it => it.bring_back(earlier, clues))
-  }
+
+  @undoable = FreshStart { earlier, clues }
+  is_undone = await toasts.show_with_button("Your earlier memories were set aside.", "Undo")
+  @undoable = none
+  if is_undone { @store.change(it => it.bring_back(earlier, clues)) }
 }
 
 fn replace_memories(memories: [Memory]) {
@@ -66,9 +73,9 @@ pub fn toggle_collected(photos: [Photo]) {
   if are_collected(photos) { put_back(ids) } else { @store.change(it => it.collect(ids)) }
 }
 
-// Undo adds the photos again, and so keeps any that were collected meanwhile.
+// Each call has its own Undo, which adds the photos again, and so keeps any collected meanwhile.
 pub action put_back(ids: List<Int>) {
-  restart if running
+  overlap if running
 
   @store.change(it => it.put_back(ids))
   if await toasts.show_with_button("Put back {ids.size.with_noun("photo", "photos")}.", "Undo") {

@@ -1,4 +1,4 @@
-import test_tabs { css, open_tab }
+import test_tabs { css, open_tab, wait }
 import ./tab_steps { headline, his_photos, open_with_his_memory }
 
 with test_tabs
@@ -37,6 +37,14 @@ test "a fresh start can still be undone after a search by Dad's memory" {
   tab = open_tab("/")
   for button in ["Summer", "Start over", "Search by this memory", "Undo"] { tab.click(button) }
   expect tab.texts(css(".phrase")) == ["in summer"]
+}
+
+test "a fresh start whose Undo has run out isn't undone with the next" {
+  tab = open_tab("/")
+  for button in ["Summer", "Start over"] { tab.click(button) }
+  wait(11s)
+  for button in ["Joe: not sure", "Start over", "Undo"] { tab.click(button) }
+  expect tab.texts(css(".phrase")) == ["with Joe"]
 }
 
 test "the tally counts only the occasions and prints that are left" {
