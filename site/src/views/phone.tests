@@ -1,5 +1,5 @@
 import test_tabs { css, open_tab }
-import ./tab_steps { his_photos }
+import ./tab_steps { his_photos, is_in_window }
 
 test "on a phone the questions are in a sheet, and nothing runs off the side" with test_tabs {
   set_time_limit(120s)
@@ -10,4 +10,17 @@ test "on a phone the questions are in a sheet, and nothing runs off the side" wi
   for answer in ["Winter", "After the move", "Before the dog arrived"] { tab.click(answer) }
   tab.click("Show {his_photos().size} photos")
   expect not tab.is_visible("Winter") and not tab.overflows_horizontally(css("html"))
+}
+
+test "asking why nothing fits shows why" with test_tabs {
+  set_time_limit(120s)
+  tab = open_tab("/")
+  tab.resize(360, 740)
+  for button in ["Search by this memory", "What do you remember?", "Biscuit: not sure"] {
+    tab.click(button)
+  }
+
+  tab.click("See why nothing fits")
+  expect is_in_window(tab, css(".contradiction"), 740)
+  expect not tab.bounding_box(css(".contradiction")).overlaps(tab.bounding_box(css(".opener")))
 }

@@ -33,3 +33,9 @@ pub fn photos_on(day: Str) -> List<Photo> {
 }
 
 pub fn open_photo(tab: BrowserTab, photo: Photo) { tab.click("Open {captions.photo_label(photo)}") }
+
+// `is_visible` is also true of something that's scrolled out of the window.
+pub fn is_in_window(tab: BrowserTab, target: Str, window_height: Int) -> Bool {
+  box = tab.bounding_box(target)
+  box.y >= 0.0 and box.y + box.height <= F64(window_height)
+}
