@@ -1,7 +1,7 @@
 import test_tabs { css, open_tab, role }
 import ../album { Roll }
 import ./odd_roll { OddRoll, odd_photo }
-import ./tab_steps { headline, his_photos, open_photo, open_with_his_memory }
+import ./tab_steps { headline, his_photos, is_in_window, open_photo, open_with_his_memory }
 
 with test_tabs
 
@@ -63,4 +63,36 @@ test "separate contradictions are named one at a time" {
   expect tab.texts(css(".clashing .phrase")) == ["in winter", "around the move"]
   tab.click("Let go of “in winter”")
   expect tab.count(css(".dead-end")) == 0
+}
+
+// Where a memory can be given. Jog my memory isn't here, since its answers always leave a photo.
+type Answering = questions | turning_points | viewer
+
+test "wherever a contradiction is made, it's named where the searcher is looking"
+    with Roll = OddRoll {} {
+  set_time_limit(120s)
+  (width, height) = each((1280, 560), (360, 640))
+  (tab, answering) = (open_tab("/"), each(Answering.all))
+  tab.resize(width, height)
+  tab.click("Search by this memory")
+  match answering {
+    :questions => {
+      if not tab.is_visible("Winter") { tab.click("What do you remember?") }
+      tab.click("Biscuit: not sure")
+      tab.press("escape")
+    }
+    :turning_points => {
+      tab.click("Turning points")
+      tab.click("Around 20 Aug 2016")
+    }
+    :viewer => {
+      open_photo(tab, odd_photo(11))
+      for button in ["What came before", "Around this occasion"] { tab.click(button) }
+    }
+  }
+
+  // A dialog covers the rest of the page.
+  top_layer = if tab.count(css("dialog")) > 0 { "dialog" } else { "main" }
+  sentence = css("{top_layer} p", showing: "No date in this library is both")
+  expect tab.is_visible(sentence) and is_in_window(tab, sentence, height)
 }
