@@ -37,7 +37,7 @@ It's written in Stet, whose pages are experimental, and has been tried only in C
 **Contradictory memories are named when they leave no possible dates.** A person or a place leaves only the dates from its first photo to its last, so "with Biscuit" contradicts "before the dog arrived". If there are separate contradictions, they're named one at a time.
 
 - Proved: memories are named exactly when no date in the library fits them all. Those named are the searcher's own and can't all be right, but without any one of them the others could be. None is named while a photo fits.
-- Only tested: that the page shows all of those named, and the number of photos that it promises for letting one go.
+- Only tested: that the page shows all of those named, and brings them into view, and the number of photos that it promises for letting one go.
 
 **A change to the memories, the landmarks or the collection leaves the other two alone.** So "Start over" keeps the names and the hearts.
 

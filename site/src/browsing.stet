@@ -25,12 +25,22 @@ task begin_each_search_at_its_start {
   restart on notes.remembered
 
   @wanted_start = 0
-  if @shelf == :likely { Window.scroll_into_view("headline") }
+  if results.likely.is_empty() {
+    Window.scroll_into_view("dead-end")
+    Window.scroll_into_view("viewer-clash")
+  } else if @shelf == :likely {
+    Window.scroll_into_view("headline")
+  }
 }
 
 pub fn open(chosen: Shelf) {
   @shelf = chosen
   @is_sheet_open = false
+}
+
+pub fn show_results() {
+  open(:likely)
+  if results.likely.is_empty() { Window.scroll_into_view("dead-end") }
 }
 
 pub fn set_sheet_open(is_open: Bool) { @is_sheet_open = is_open }

@@ -1,4 +1,6 @@
 .dead-end { display: grid; gap: .6rem; padding: 1.25rem; border-radius: calc(var(--radius) * 1.5); background: var(--panel) }
+/* A phone's button floats over the bottom of the window. */
+.dead-end { scroll-margin: 1rem 0 4rem }
 .contradiction { background: var(--destructive-soft) }
 .contradiction h3 { color: var(--destructive) }
 h3 { margin: 0; font-size: 1.25rem }

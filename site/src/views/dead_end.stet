@@ -5,15 +5,19 @@ import ../rules/clash
 import ../rules/memories { Memory }
 import ../rules/phrases
 
+pub fn contradiction() -> Text {
+  phrases.contradiction(results.clashing.map(memory => notes.phrase(memory)))
+}
+
 pub view DeadEnd() {
   if not results.clashing.is_empty() {
-    <section class="dead-end contradiction" role="alert">
+    <section id="dead-end" class="dead-end contradiction" role="alert">
       <h3>"Something here is misremembered"</h3>
-      <p>{phrases.contradiction(results.clashing.map(memory => notes.phrase(memory)))}</p>
+      <p>{contradiction()}</p>
       <WaysOut suspects={results.clashing}/>
     </section>
   } else if results.likely.is_empty() {
-    <section class="dead-end" role="status">
+    <section id="dead-end" class="dead-end" role="status">
       <h3>"The dates are possible, but no photo fits"</h3>
       <p>"Try letting go of whatever you're least sure of."</p>
       <WaysOut suspects={notes.remembered}/>

@@ -18,7 +18,7 @@ pub view PhoneQuestions() {
     >
       <div class="answers">
         <Recall/>
-        <button class="primary done" on.click={browsing.open(:likely)}>
+        <button class="primary done" on.click={browsing.show_results()}>
           if results.likely.is_empty() {
             "See why nothing fits"
           } else {

@@ -23,4 +23,9 @@ test "asking why nothing fits shows why" with test_tabs {
   tab.click("See why nothing fits")
   expect is_in_window(tab, css(".contradiction"), 740)
   expect not tab.bounding_box(css(".contradiction")).overlaps(tab.bounding_box(css(".opener")))
+
+  tab.scroll_by(css(".contradiction"), 0.0, -2000.0)
+  expect not is_in_window(tab, css(".contradiction"), 740)
+  for button in ["What do you remember?", "See why nothing fits"] { tab.click(button) }
+  expect is_in_window(tab, css(".contradiction"), 740)
 }

@@ -11,6 +11,7 @@ import ../rules/photos { Photo }
 import ../rules/verdict
 import ../scene/scene { Scene }
 import ./collect_button { CollectButton }
+import ./dead_end
 import ./hunt { GuessButton }
 import ./landmarks { Sides }
 import ./naming { NameButton }
@@ -83,6 +84,9 @@ view Details(photo: Photo, occasion: Occasion) {
     <div class="row">
       <Sides occasion={occasion.id()} name="this occasion"/><NameButton occasion={occasion}/>
     </div>
+    if not results.clashing.is_empty() {
+      <p id="viewer-clash" role="alert">{dead_end.contradiction()}</p>
+    }
   </div>
 }
 
