@@ -10,6 +10,7 @@ test "on a phone the questions are in a sheet, and nothing runs off the side" wi
   for answer in ["Winter", "After the move", "Before the dog arrived"] { tab.click(answer) }
   tab.click("Show {his_photos().size} photos")
   expect not tab.is_visible("Winter") and not tab.overflows_horizontally(css("html"))
+  expect is_in_window(tab, css(".occasion:first-child .tile:first-child"), 740)
 }
 
 test "asking why nothing fits shows why" with test_tabs {
