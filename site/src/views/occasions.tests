@@ -4,7 +4,7 @@ import ../rules/library { Library }
 import ../rules/photos { Photo }
 import ../rules/samples { Steps, roll_of }
 import ./odd_roll { OddRoll, odd_photo, odd_photos, story_days }
-import ./tab_steps { his_photos, open_with_his_memory, photos_on }
+import ./tab_steps { his_photos, is_in_window, open_with_his_memory, photos_on }
 
 with test_tabs
 
@@ -49,6 +49,21 @@ test "a new memory brings the count back into view" {
   expect tab.bounding_box(css("#headline")).y < 0.0
   tab.click("Winter")
   expect tab.bounding_box(css("#headline")).y >= 0.0
+}
+
+test "each button that leads to the photos brings one into view" with Roll = OddRoll {} {
+  set_time_limit(120s)
+  ways: List<List<Text>> = [
+    ["Go to 2018"],
+    ["Jog my memory", "Show the 1 photo left"],
+    ["What do you remember?", "Show 1 photo"],
+  ]
+
+  tab = open_tab("/")
+  tab.resize(360, 640)
+  tab.click("Search by this memory")
+  for button in each(ways) { tab.click(button) }
+  expect is_in_window(tab, css(".tile"), 640)
 }
 
 // The ids of the photos that have a tile.
