@@ -40,7 +40,11 @@ pub fn open(chosen: Shelf) {
 
 pub fn show_results() {
   open(:likely)
-  if results.likely.is_empty() { Window.scroll_into_view("dead-end") }
+  if @shown.first() is some(occasion) {
+    Window.scroll_into_view("occasion-{occasion.id()}")
+  } else {
+    Window.scroll_into_view("dead-end")
+  }
 }
 
 pub fn set_sheet_open(is_open: Bool) { @is_sheet_open = is_open }
@@ -51,7 +55,7 @@ pub fn show_later() { turn_to(@end) }
 
 pub fn show_year(year: Int) {
   @wanted_start = @years.find(year) else return
-  @shelf = :likely
+  show_results()
 }
 
 fn turn_to(position: Int) {

@@ -16,7 +16,7 @@ pub view Jog(on.close) {
   live asked = questions.next(album.library, results.likely, notes.book, @skipped)
 
   fn show_results() {
-    browsing.open(:likely)
+    browsing.show_results()
     on.close()
   }
 

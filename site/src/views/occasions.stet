@@ -29,7 +29,7 @@ view OccasionRow(occasion: Occasion) {
   live kept = @stacks.flat_map(stack => stack.kept)
   live whole = occasion.photos.size.with_noun("photo", "photos")
 
-  <li class="occasion">
+  <li id="occasion-{occasion.id()}" class="occasion">
     <header>
       <p class="date">{captions.occasion_date(occasion)}</p>
       <h3>{captions.occasion_title(occasion)}</h3>
