@@ -26,6 +26,9 @@ test "a bad name is refused, and a form that's abandoned changes nothing" {
   tab.type(field, "The dog arrived")
   tab.click("Save landmark")
   expect tab.is_visible("Another landmark already has that name.")
+  tab.type(field, "the dog  arrived")
+  tab.click("Save landmark")
+  expect tab.texts(css(".landmarks b")) == ["the move", "the dog arrived"]
   tab.press("escape")
   tab.click("Rename the move")
   expect tab.value(field) == "the move"
