@@ -21,6 +21,24 @@ test "a name is trimmed, and can't be blank, long or another landmark's" {
   expect notebook.landmarks.values() == ["The Move"]
 }
 
+// Characters that leave no mark on the page.
+table Unseen         | text: Str {
+  space              | " "
+  no_break_space     | "\u{a0}"
+  soft_hyphen        | "\u{ad}"
+  zero_width_space   | "\u{200b}"
+  left_to_right_mark | "\u{200e}"
+}
+
+test "a name is judged by what can be seen of it" (unseen: List<Unseen>) {
+  var notebook = Notebook()
+  notebook.name(2, "the move")
+  gap = unseen.map(it => Text(it.text)).join("")
+  expect notebook.name(7, gap) fails NameProblem.blank
+  expect notebook.name(7, "{gap}the {gap}move{gap}") fails NameProblem.taken
+  expect notebook.name(7, each("themove", "the mové", "🐶")) succeeds
+}
+
 test "a notebook reads back as it was saved" (memories: List<Memory>) {
   var notebook = Notebook()
   for memory in memories { notebook.remember(memory) }
