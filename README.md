@@ -56,6 +56,7 @@ Every proof stops at the edge of site/src/rules. What the page passes to the rul
 - "Before" and "after" leave out the occasion itself, and "around" reaches 60 days each way. A landmark of prints keeps whatever could be on that side of it, including its own prints.
 - Any one of the chosen seasons or places will do, but every person has to fit.
 - A first visit has "the move" and "the dog arrived" already named. Removing a name keeps any memory of that occasion, which then goes by its date.
+- A name has up to 40 characters. It can't be blank, or differ from another only in case, repeated spaces or invisible characters.
 - Prints are listed at the middle of their range. They show a season only if their whole range is in it.
 - A stack that's partly hidden still shows its full size, with its first frame that fits on top.
 - The heart on a stack collects its top photo. A collected photo stays, with a note, when a memory rules it out.

@@ -94,14 +94,20 @@ pub fn Notebook.name(edit self, occasion: Int, typed: Str) fails NameProblem {
   claim identical(@memories, old @memories) and identical(@collection, old @collection)
 
   name = unicode.trim(typed)
-  if name.is_empty() { fail NameProblem.blank }
-  if name.char_count() > longest_name { fail NameProblem.too_long }
-  key = unicode.name_key(name)
-  if @landmarks.any((id, other) => id != occasion and unicode.name_key(other) == key) {
+  key = name_key(name)
+  if key.is_empty() { fail NameProblem.blank }
+  if @landmarks.any((id, other) => id != occasion and name_key(other) == key) {
     fail NameProblem.taken
   }
 
+  if name.char_count() > longest_name { fail NameProblem.too_long }
   @landmarks[occasion] = name
+}
+
+// Names that differ only in case, repeated spaces or invisible characters have the same key.
+fn name_key(name: Str) -> Text {
+  visible = unicode.split_where(name, unicode.is_default_ignorable).join("")
+  unicode.name_key(unicode.words(visible).join(" "))
 }
 
 pub fn Notebook.unname(edit self, occasion: Int) {

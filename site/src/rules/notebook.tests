@@ -15,6 +15,7 @@ test "a name is trimmed, and can't be blank, long or another landmark's" {
   expect notebook.name(7, " ") fails NameProblem.blank
   expect notebook.name(7, "é".repeat(41)) fails NameProblem.too_long
   expect notebook.name(7, "The Move") fails NameProblem.taken
+  expect notebook.name(7, "the{" ".repeat(40)}move") fails NameProblem.taken
   notebook.name(2, "The Move")
   notebook.name(7, "é".repeat(40))
   notebook.unname(7)
