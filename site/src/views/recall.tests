@@ -48,6 +48,12 @@ test "either of two places will do" {
   expect headline(tab) == "{expected} photos could be the one"
 }
 
+test "a place is found despite the space that a phone's keyboard adds to a word" {
+  tab = open_tab("/")
+  tab.type("Places", "farm ")
+  expect tab.texts(role(:option)) == ["Rose's farm"]
+}
+
 test "two tabs add to the same memories" {
   (first, second) = (open_tab("/"), open_tab("/"))
   first.click("Winter")
