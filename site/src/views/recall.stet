@@ -1,6 +1,7 @@
 // The questions down the side of the page. Each answer is a memory.
 import icons { Icon }
 import text_search
+import unicode
 import widgets/combobox { MultiSelect, Option }
 import ../notes
 import ../rules/calendar { Season }
@@ -91,7 +92,7 @@ view Places() {
     []
   }
 
-  live offered = Place.all.filter(place => text_search.contains(place.label, @typed))
+  live offered = Place.all.filter(place => text_search.contains(place.label, unicode.trim(@typed)))
 
   fn choose(options: [Option]) {
     places = options.filter_map(option => Place.from_name(option.value))
