@@ -5,12 +5,13 @@ import ./views/tab_steps { headline }
 
 with test_tabs
 
-test "a saved notebook that can't be read gives way to a new one" {
+test "a saved notebook that can't be read gives way to a new one, and the page says so" {
   tab = open_tab("/")
   tab.click("Winter")
   tab.store(:local, "notebook", "scribbles")
   tab.reload()
   expect headline(tab) == "5,763 photos could be the one"
+  expect tab.has_text(css("body"), "couldn't be read")
 }
 
 test "saved ids that aren't in the library do no harm" {
