@@ -92,3 +92,28 @@ test "a saved notebook with two memories on one topic isn't used" {
   tab.reload()
   expect tab.count(css(".phrase")) == 0 and headline(tab) == "5,763 photos could be the one"
 }
+
+test "however a saved notebook is unreadable, the page says so and keeps a copy"
+    with Roll = OddRoll {} {
+  var notebook = Notebook()
+  notebook.remember(:person(:theo, true))
+  notebook.remember(:person(:maya, false))
+  notebook.collect([5])
+  whole = json.encode(notebook)
+  tab = open_with_saved(whole)
+  expect tab.is_visible("Collected (1)") and not tab.has_text(css("body"), "couldn't be read")
+
+  damaged: Text = each(
+    Text(whole[..whole.size - 1]),
+    whole.replace("maya", "theo"),
+    whole.replace("maya", "a stranger"),
+    whole.replace("person", "weather"),
+    whole.replace("[5]", "5"),
+  )
+
+  tab.store(:local, "notebook", damaged)
+  if each(true, false) { tab.reload() }
+  tab.click("Winter")
+  expect tab.has_text(css("body"), "couldn't be read")
+  expect tab.stored(:local, "notebook.unread") == damaged
+}
