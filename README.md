@@ -62,6 +62,7 @@ Every proof stops at the edge of site/src/rules. What the page passes to the rul
 - The heart on a stack collects its top photo. A collected photo stays, with a note, when a memory rules it out.
 - "Start over", "Search by this memory" and putting photos back can be undone for ten seconds. Undo keeps whatever was said or collected since, and two fresh starts in that time are undone together.
 - What's saved refers to photos by id, so the made-up library has to stay the same. A test pins it.
+- If a saved notebook can't be read, the page says so and starts a new one. The old text stays in the browser's storage, under "notebook.unread".
 
 ## The code
 

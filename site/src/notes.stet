@@ -22,6 +22,13 @@ pub live landmarks = album.library.occasions.filter_map(occasion => {
   (occasion, try @book.landmarks.get(occasion.id()))
 })
 
+task warn_if_unreadable {
+  run while @store.is_unreadable
+
+  warning = "Your saved memories, landmarks and hearts couldn't be read, so you're starting afresh."
+  toasts.show(warning, kind: :warning, duration: 0s)
+}
+
 // A first visit starts with the two landmarks that the father's story needs.
 fn first_notebook() -> Notebook {
   var first = Notebook()
