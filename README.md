@@ -46,7 +46,7 @@ It's written in Stet, whose pages are experimental, and has been tried only in C
 - Checked at run time: a saved notebook that has two memories on one topic isn't used.
 - Only tested: which change each button makes, what counts as one topic, which names are refused, and saving.
 
-It's also proved that the clues of a hunt that the page makes up never rule out its photo, and that a question is never about an occasion that was skipped or answered, and has likely photos on both sides. That a question is found at all is only tested, as are Dad's first hunt, judging a guess and the turning points.
+It's also proved that a hunt that the page makes up is for the photo that was picked, and has clues that never rule it out, and that a question is never about an occasion that was skipped or answered, and has likely photos on both sides. That a question is found at all is only tested, as are Dad's first hunt, judging a guess and the turning points.
 
 Every proof stops at the edge of site/src/rules. What the page passes to the rules, and all that it draws and counts, is only tested. A rule's `require`, such as that a photo to be judged is in the library, is checked at run time wherever it isn't proved. The look of the scenes was checked by eye.
 

@@ -14,6 +14,8 @@ Hunt is Json
 pub fn Hunt.for_photo(photo: Photo, landmarks: [Int], library: Library) -> Hunt {
   require not photo.is_print()
 
+  claim result.photo == photo.id and not result.is_found and not result.clues.is_empty()
+
   // A hunt can always be won by searching for all of its clues.
   claim if library.photos.has(photo) { could_be(photo, result.clues, library) }
 

@@ -95,7 +95,12 @@ pub fn Library.occasion(self, id: Int) -> read Occasion? {
   @occasions.first_where(occasion => occasion.id() == id)
 }
 
-pub fn Library.photo(self, id: Int) -> read Photo? { @photos.first_where(photo => photo.id == id) }
+pub fn Library.photo(self, id: Int) -> read Photo? {
+  claim (result is none) == (every photo in @photos { photo.id != id })
+  claim if result is some(found) { @photos.has(found) and found.id == id }
+
+  @photos.first_where(photo => photo.id == id)
+}
 
 // The photos that have these ids, oldest first, with prints at the middle of their range.
 pub fn Library.in_date_order(self, ids: Set<Int>) -> List<Photo> {

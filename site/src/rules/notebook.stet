@@ -30,6 +30,9 @@ pub Notebook is Json
 pub fn Notebook.new() -> Notebook { Notebook {} }
 
 pub fn Notebook.memory_of(self, topic: Topic) -> Memory? {
+  claim (result is none) == (every memory in @memories { memory.topic() != topic })
+  claim if result is some(found) { @memories.has(found) and found.topic() == topic }
+
   @memories.first_where(memory => memory.topic() == topic)
 }
 
