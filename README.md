@@ -15,6 +15,18 @@ It's written in Stet, whose pages are experimental, and has been tried only in C
     stet test           # runs the tests, some of them in Chromium
     stet release        # writes the site to site/dist
 
+## Questions for the owner
+
+- **Should separate contradictions be named together?** They're named one at a time, so with two, each way out of the first says "still leaves none".
+- **Should a place be able to contradict a date?** It leaves only the dates from its first photo to its last. So the flat in August 2016 is called misremembered, though the family still lived there. It could say only that no photo fits.
+- **Should "around" count whole days?** It's 60 days to the second, so for 20 of the 726 occasions it rules out a photo from the sixtieth day.
+- **Should a stack's heart and badge cover the frames that fit?** The heart is for the top frame, so it can be off while others are collected. The badge counts hidden frames too.
+- **Should a print be offered as what came before or after?** It's placed at the middle of its range, though it may be from either side.
+- **Should there be a way back to Dad's first memory?** It's gone once it's put away or another is tried. Removing a name and forgetting one memory have no Undo either.
+- **Should "Search by this memory" always be offered?** It's hidden while all the clues are remembered, even if another memory rules out the photo. Start over brings it back.
+- **Should the zoom start afresh for each photo?** It carries over until the viewer is closed, even to another occasion.
+- **Must the notebook outlast a crash?** A browser that's killed can lose its last minute of changes, and of two tabs that save in the same instant, one can lose its change. Storage that prevents this would mean moving what people have saved.
+
 ## The rules
 
 **Every photo belongs to exactly one occasion.** A new occasion starts after a pause of over 4 hours (30 hours when the family is staying away), or a journey of over 10 km. Photos at one place that are up to 3 seconds apart fold into a stack. Scanned prints are grouped only with prints of the same range and place.
@@ -44,7 +56,7 @@ It's written in Stet, whose pages are experimental, and has been tried only in C
 - Proved of each of the `Notebook`'s eight changes, and a new one would need the same claim. Changing one memory, name or collected photo affects no other, and no topic has two memories. The collection lists just the collected photos, in date order.
 - Proved: undoing a fresh start keeps every memory but the clues that it began with. It brings back each earlier memory, unless there's a newer one on its topic, and adds no other.
 - Checked at run time: a saved notebook that has two memories on one topic isn't used.
-- Only tested: which change each button makes, what counts as one topic, which names are refused, and saving.
+- Only tested: which change each button makes, when Undo is offered and for what, what counts as one topic, which names are refused, and saving.
 
 It's also proved that a hunt that the page makes up is for the photo that was picked, and has clues that never rule it out, and that a question is never about an occasion that was skipped or answered, and has likely photos on both sides. That a question is found at all is only tested, as are Dad's first hunt, judging a guess and the turning points.
 
