@@ -15,18 +15,6 @@ It's written in Stet, whose pages are experimental, and has been tried only in C
     stet test           # runs the tests, some of them in Chromium
     stet release        # writes the site to site/dist
 
-## Questions for the owner
-
-- **Should separate contradictions be named together?** They're named one at a time, so with two, each way out of the first says "still leaves none".
-- **Should a place be able to contradict a date?** It leaves only the dates from its first photo to its last. So the flat in August 2016 is called misremembered, though the family still lived there. It could say only that no photo fits.
-- **Should "around" count whole days?** It's 60 days to the second, so for 20 of the 726 occasions it rules out a photo from the sixtieth day.
-- **Should a stack's heart and badge cover the frames that fit?** The heart is for the top frame, so it can be off while others are collected. The badge counts hidden frames too.
-- **Should a print be offered as what came before or after?** It's placed at the middle of its range, though it may be from either side.
-- **Should there be a way back to Dad's first memory?** It's gone once it's put away or another is tried. Removing a name and forgetting one memory have no Undo either.
-- **Should "Search by this memory" always be offered?** It's hidden while all the clues are remembered, even if another memory rules out the photo. Start over brings it back.
-- **Should the zoom start afresh for each photo?** It carries over until the viewer is closed, even to another occasion.
-- **Must the notebook outlast a crash?** A browser that's killed can lose its last minute of changes, and of two tabs that save in the same instant, one can lose its change. Storage that prevents this would mean moving what people have saved.
-
 ## The rules
 
 **Every photo belongs to exactly one occasion.** A new occasion starts after a pause of over 4 hours (30 hours when the family is staying away), or a journey of over 10 km. Photos at one place that are up to 3 seconds apart fold into a stack. Scanned prints are grouped only with prints of the same range and place.
@@ -46,7 +34,7 @@ It's written in Stet, whose pages are experimental, and has been tried only in C
 - Proved: the verdict on an opened photo agrees with the search. It says that the photo fits just when its whole range does, and if only some does, it gives exactly those parts, in order. It names every memory that rules the photo out by itself, and no other.
 - Only tested: turning a moment into a date, and putting the verdict into words.
 
-**Contradictory memories are named when they leave no possible dates.** A person or a place leaves only the dates from its first photo to its last, so "with Biscuit" contradicts "before the dog arrived". If there are separate contradictions, they're named one at a time.
+**Contradictory memories are named when they leave no possible dates.** A person or a place leaves only the dates from its first photo to its last, so "with Biscuit" contradicts "before the dog arrived". The flat in August 2016 is a contradiction too, though the family still lived there. If there are separate contradictions, they're named one at a time.
 
 - Proved: memories are named exactly when no date in the library fits them all. Those named are the searcher's own and can't all be right, but without any one of them the others could be. None is named while a photo fits.
 - Only tested: that the page shows all of those named, and brings them into view, and the number of photos that it promises for letting one go.
@@ -65,15 +53,16 @@ Every proof stops at the edge of site/src/rules. What the page passes to the rul
 ## Where the brief is silent
 
 - Winter is December to February, and each other season has the next three months.
-- "Before" and "after" leave out the occasion itself, and "around" reaches 60 days each way. A landmark of prints keeps whatever could be on that side of it, including its own prints.
+- "Before" and "after" leave out the occasion itself, and "around" reaches 60 days each way. That's to the second, so it can rule out a photo from the sixtieth day. A landmark of prints keeps whatever could be on that side of it, including its own prints.
 - Any one of the chosen seasons or places will do, but every person has to fit.
 - A first visit has "the move" and "the dog arrived" already named. Removing a name keeps any memory of that occasion, which then goes by its date.
 - A name has up to 40 characters. It can't be blank, or differ from another only in case, repeated spaces or invisible characters.
 - Prints are listed at the middle of their range. They show a season only if their whole range is in it.
 - A stack that's partly hidden still shows its full size, with its first frame that fits on top.
 - The heart on a stack collects its top photo. A collected photo stays, with a note, when a memory rules it out.
-- "Start over", "Search by this memory" and putting photos back can be undone for ten seconds. Undo keeps whatever was said or collected since, and two fresh starts in that time are undone together.
+- "Start over", "Search by this memory" and putting photos back can be undone for ten seconds. Undo keeps whatever was said or collected since, and two fresh starts in that time are undone together. Nothing else has an Undo, including removing a name and forgetting one memory.
 - What's saved refers to photos by id, so the made-up library has to stay the same. A test pins it.
+- A browser that's killed can lose its last minute of changes, and of two tabs that save in the same instant, one can lose its change.
 - If a saved notebook can't be read, the page says so and starts a new one. The old text stays in the browser's storage, under "notebook.unread".
 
 ## The code
