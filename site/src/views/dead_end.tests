@@ -52,17 +52,41 @@ test "three memories are all named when any two could be right" with Roll = OddR
   expect tab.texts(css(".contradiction button")) == named.map(phrase => "Let go of “{phrase}”")
 }
 
-test "separate contradictions are named one at a time" {
+test "separate contradictions are all named, each with its ways out" {
   tab = open_tab("/")
   for answer in ["Winter", "Around the move", "Before the dog arrived", "Biscuit: not sure"] {
     tab.click(answer)
   }
 
-  expect tab.texts(css(".clashing .phrase")) == ["before the dog arrived", "with Biscuit"]
+  sentences: List<Text> = [
+    "No date in this library is both “before the dog arrived” and “with Biscuit”.",
+    "No date in this library is both “in winter” and “around the move”.",
+  ]
+
+  expect tab.texts(css(".contradiction p")) == sentences
+  expect tab.texts(css(".clashing .phrase"))
+    == ["in winter", "around the move", "before the dog arrived", "with Biscuit"]
+  expect tab.texts(css(".contradiction li span")) == List.filled(4, "another contradiction remains")
+
   tab.click("Let go of “with Biscuit”")
+  expect tab.texts(css(".contradiction p")) == sentences[1..]
   expect tab.texts(css(".clashing .phrase")) == ["in winter", "around the move"]
-  tab.click("Let go of “in winter”")
-  expect tab.count(css(".dead-end")) == 0
+  expect tab.texts(css(".contradiction li span")) == ["leaves 141 photos", "leaves 899 photos"]
+  (phrase, count) = each(("in winter", 141), ("around the move", 899))
+  tab.click("Let go of “{phrase}”")
+  expect tab.count(css(".dead-end")) == 0 and headline(tab) == "{count} photos could be the one"
+}
+
+test "a way out warns of a contradiction that shares a memory with the one that's named" {
+  tab = open_tab("/")
+  for answer in ["Winter", "Before the move", "After the dog arrived", "Biscuit: not sure"] {
+    tab.click(answer)
+  }
+
+  expect tab.texts(css(".contradiction p"))
+    == ["No date in this library is both “before the move” and “with Biscuit”."]
+  expect tab.texts(css(".contradiction li span"))
+    == ["leaves 356 photos", "another contradiction remains"]
 }
 
 // Where a memory can be given. Jog my memory isn't here, since its answers always leave a photo.
