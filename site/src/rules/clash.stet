@@ -45,6 +45,11 @@ pub fn find(library: Library, memories: [Memory]) -> List<Memory>? {
     every memory in named { can_all_be_right(without(named, memory), library) }
   }
 
+  // The memories that are left unnamed could all be right.
+  claim if result is some(named) {
+    can_all_be_right(memories.filter(memory => not named.has(memory)), library)
+  }
+
   if leave_a_date(library, memories) { return none }
 
   var named: List<Memory> = memories
