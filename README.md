@@ -34,10 +34,10 @@ It's written in Stet, whose pages are experimental, and has been tried only in C
 - Proved: the verdict on an opened photo agrees with the search. It says that the photo fits just when its whole range does, and if only some does, it gives exactly those parts, in order. It names every memory that rules the photo out by itself, and no other.
 - Only tested: turning a moment into a date, and putting the verdict into words.
 
-**Contradictory memories are named when they leave no possible dates.** A person or a place leaves only the dates from its first photo to its last, so "with Biscuit" contradicts "before the dog arrived". The flat in August 2016 is a contradiction too, though the family still lived there. If there are separate contradictions, they're named one at a time.
+**Contradictory memories are named when they leave no possible dates.** A person or a place leaves only the dates from its first photo to its last, so "with Biscuit" contradicts "before the dog arrived". The flat in August 2016 is a contradiction too, though the family still lived there. Contradictions are named, a sentence for each, until the memories left unnamed could all be right. No memory is in two of them, so one that shares a memory with a named one may not get a sentence. A way out says "another contradiction remains" whenever one would, named or not.
 
-- Proved: memories are named exactly when no date in the library fits them all. Those named are the searcher's own and can't all be right, but without any one of them the others could be. None is named while a photo fits.
-- Only tested: that the page shows all of those named, and brings them into view, and the number of photos that it promises for letting one go.
+- Proved: memories are named exactly when no date in the library fits them all, and those left unnamed can always all be right. Each contradiction's memories are the searcher's own and can't all be right, but without any one of them the rest could be. No memory is in two, and none is named while a photo fits.
+- Only tested: that the page shows them all, marks them on the timeline, names them in the viewer and brings them into view, and what it promises for letting one go.
 
 **A change to the memories, the landmarks or the collection leaves the other two alone.** So "Start over" keeps the names and the hearts.
 

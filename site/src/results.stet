@@ -8,7 +8,7 @@ import ./rules/search { Search }
 pub live current = Search(album.library, notes.remembered)
 pub live likely = @current.photos_in(album.library)
 pub live occasions = @current.occasions_in(album.library)
-pub live clashing: List<Memory> = clash.find(album.library, notes.remembered) else []
+pub live clashes = clash.find_all(album.library, notes.remembered)
 
 pub fn count_for(memories: [Memory]) -> Int {
   trial = Search(album.library, memories)

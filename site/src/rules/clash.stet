@@ -14,7 +14,7 @@ proof fn fewer_can_be_right(library: Library, all: [Memory], fewer: [Memory]) {
   claim can_all_be_right(fewer, library)
 }
 
-fn leave_a_date(library: Library, memories: [Memory]) -> Bool {
+pub fn leave_a_date(library: Library, memories: [Memory]) -> Bool {
   claim result == can_all_be_right(memories, library)
 
   dates = possible_dates(library, memories)
@@ -31,23 +31,17 @@ pub fn without(memories: [Memory], dropped: Memory) -> List<Memory> {
 }
 
 // Returns memories that can't all be right, or none if some date fits them all.
-pub fn find(library: Library, memories: [Memory]) -> List<Memory>? {
+fn find(library: Library, memories: [Memory]) -> List<Memory>? {
   claim (result is none) == can_all_be_right(memories, library)
   claim if result is some(named) {
     not can_all_be_right(named, library) and every memory in named { memories.has(memory) }
   }
 
-  // The page takes an empty list to mean that nothing clashes.
   claim if result is some(named) { not named.is_empty() }
 
   // No innocent memory is blamed: without any one of those named, the others leave a date.
   claim if result is some(named) {
     every memory in named { can_all_be_right(without(named, memory), library) }
-  }
-
-  // The memories that are left unnamed could all be right.
-  claim if result is some(named) {
-    can_all_be_right(memories.filter(memory => not named.has(memory)), library)
   }
 
   if leave_a_date(library, memories) { return none }
@@ -73,8 +67,52 @@ pub fn find(library: Library, memories: [Memory]) -> List<Memory>? {
   named
 }
 
+// Names one contradiction after another, each from the memories that haven't been named yet.
+pub fn find_all(library: Library, memories: [Memory]) -> List<List<Memory>> {
+  claim result.is_empty() == can_all_be_right(memories, library)
+  claim result.first() == find(library, memories)
+
+  // The memories that are left unnamed could all be right.
+  claim can_all_be_right(
+    memories.filter(memory => every clash in result { not clash.has(memory) }),
+    library,
+  )
+
+  // Each is a contradiction among the searcher's own memories, and needs every one that it names.
+  claim every clash in result {
+    not clash.is_empty() and not can_all_be_right(clash, library)
+  }
+
+  claim every clash in result {
+    every memory in clash {
+      memories.has(memory) and can_all_be_right(without(clash, memory), library)
+    }
+  }
+
+  // No memory is in two of them.
+  claim every later in 0..result.size {
+    every earlier in 0..later {
+      every memory in result[later] { not result[earlier].has(memory) }
+    }
+  }
+
+  var clashes = List<List<Memory>>()
+  var unnamed: List<Memory> = memories
+  while find(library, unnamed) is some(clash) {
+    invariant every memory: Memory {
+      unnamed.has(memory)
+        == (memories.has(memory) and every named in clashes { not named.has(memory) })
+    }
+
+    unnamed.retain(memory => not clash.has(memory))
+    clashes.push(clash)
+  }
+
+  clashes
+}
+
 // Nobody is told that he has misremembered while there's a photo that fits all that he said.
 pub proof fn no_false_alarm(library: Library, memories: [Memory], photo: Photo) {
   require library.photos.has(photo) and Search(library, memories).keeps(photo)
-  claim find(library, memories) is none
+  claim find_all(library, memories).is_empty()
 }

@@ -31,3 +31,16 @@ test "the dog can't be in a picture from before he came" {
 test "memories that leave dates don't clash, even if no photo fits them" {
   expect named([:person(:biscuit, true), :seasons([:summer])]) is none
 }
+
+test "contradictions are named until the rest could be right" {
+  memories: List<Memory> = [
+    :seasons([:winter]),
+    :landmark(the_move, :around),
+    :person(:maya, true),
+    :landmark(the_dog, :before),
+    :person(:biscuit, true),
+    :person(:joe, true),
+  ]
+  expect find_all(small_library(), memories)
+    == [[memories[5]], [memories[3], memories[4]], [memories[0], memories[1]]]
+}

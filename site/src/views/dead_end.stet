@@ -1,20 +1,23 @@
 // What to say when the memories leave no photos, and the ways out.
+import ../album
 import ../notes
 import ../results
 import ../rules/clash
 import ../rules/memories { Memory }
 import ../rules/phrases
 
-pub fn contradiction() -> Text {
-  phrases.contradiction(results.clashing.map(memory => notes.phrase(memory)))
+pub fn contradiction(named: [Memory]) -> Text {
+  phrases.contradiction(named.map(memory => notes.phrase(memory)))
 }
 
 pub view DeadEnd() {
-  if not results.clashing.is_empty() {
+  if not results.clashes.is_empty() {
     <section id="dead-end" class="dead-end contradiction" role="alert">
       <h3>"Something here is misremembered"</h3>
-      <p>{contradiction()}</p>
-      <WaysOut suspects={results.clashing}/>
+      for named in results.clashes key named[0].topic() {
+        <p>{contradiction(named)}</p>
+        <WaysOut suspects={named}/>
+      }
     </section>
   } else if results.likely.is_empty() {
     <section id="dead-end" class="dead-end" role="status">
@@ -28,19 +31,20 @@ pub view DeadEnd() {
 view WaysOut(suspects: [Memory]) {
   <ul>
     for memory in suspects key memory.topic() {
-      count = results.count_for(clash.without(notes.remembered, memory))
       <li>
         <button on.click={notes.forget(memory.topic())}>
           "Let go of “{notes.phrase(memory)}”"
         </button>
-        <span class="muted">
-          if count == 0 {
-            "still leaves none"
-          } else {
-            "leaves {count.with_noun("photo", "photos")}"
-          }
-        </span>
+        <span class="muted">{outcome_of_letting_go(memory)}</span>
       </li>
     }
   </ul>
+}
+
+fn outcome_of_letting_go(memory: Memory) -> Text {
+  others = clash.without(notes.remembered, memory)
+  count = results.count_for(others)
+  if count > 0 { return "leaves {count.with_noun("photo", "photos")}" }
+  if clash.leave_a_date(album.library, others) { return "still leaves none" }
+  "another contradiction remains"
 }

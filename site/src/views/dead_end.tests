@@ -1,7 +1,9 @@
 import test_tabs { css, open_tab, role }
 import ../album { Roll }
 import ./odd_roll { OddRoll, odd_photo }
-import ./tab_steps { headline, his_photos, is_in_window, open_photo, open_with_his_memory }
+import ./tab_steps {
+  headline, his_photos, is_in_window, open_photo, open_with_his_memory, photos_on,
+}
 
 with test_tabs
 
@@ -87,6 +89,32 @@ test "a way out warns of a contradiction that shares a memory with the one that'
     == ["No date in this library is both “before the move” and “with Biscuit”."]
   expect tab.texts(css(".contradiction li span"))
     == ["leaves 356 photos", "another contradiction remains"]
+}
+
+test "a way out that leaves dates but no photo isn't said to leave a contradiction"
+    with Roll = OddRoll {} {
+  tab = open_tab("/")
+  for answer in ["Rose: not sure", "Dad: not sure", "Before the move"] { tab.click(answer) }
+  expect tab.texts(css(".contradiction button"))
+    == ["Let go of “with Dad”", "Let go of “before the move”"]
+  expect tab.texts(css(".contradiction li span")) == ["leaves 1 photo", "still leaves none"]
+}
+
+test "a second contradiction is in sight with the first, in the viewer and behind it" {
+  set_time_limit(120s)
+  tab = open_tab("/")
+  for button in ["Winter", "Around the move", "Biscuit: not sure", "Turning points"] {
+    tab.click(button)
+  }
+
+  tab.resize(360, 640)
+  open_photo(tab, photos_on("2019-04-06")[0])
+  tab.click("Before this occasion")
+  sentences = tab.texts(css("#viewer-clash p"))
+  expect sentences.size == 2 and is_in_window(tab, css("#viewer-clash"), 640)
+  tab.click("Close")
+  expect tab.texts(css(".contradiction p")) == sentences
+  expect is_in_window(tab, css(".contradiction"), 640)
 }
 
 // Where a memory can be given. Jog my memory isn't here, since its answers always leave a photo.

@@ -95,7 +95,7 @@ view Years() {
 
 // `left` is how many photos fit this memory and those above it.
 view Lane(memory: Memory, left: Int) {
-  <div class="lane" class.clashing={results.clashing.has(memory)}>
+  <div class="lane" class.clashing={results.clashes.any(clash => clash.has(memory))}>
     <div class="caption">
       <button
         class="ghost icon small"

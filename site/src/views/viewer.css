@@ -16,7 +16,8 @@ h2 { font-size: 1.3rem; line-height: 1.2 }
 h3 { margin: 0; font-size: 1.05rem }
 .reason { margin: 0; padding: .5rem .7rem; border-radius: var(--radius); background: var(--success-soft); color: var(--success) }
 .reason.out { background: var(--warning-soft); color: var(--warning) }
-#viewer-clash { margin: 0; color: var(--destructive); overflow-wrap: anywhere; scroll-margin: 1rem }
+#viewer-clash { display: grid; gap: .4rem; color: var(--destructive); overflow-wrap: anywhere; scroll-margin: 1rem }
+#viewer-clash p { margin: 0 }
 .part { display: grid; gap: .4rem; padding-top: .8rem; border-top: 1px solid var(--border) }
 .neighbors { grid-template-columns: 1fr 1fr; align-items: start; gap: .8rem; margin-top: auto }
 .neighbor { display: grid; grid-template-columns: minmax(0, 1fr); gap: .1rem; font-size: .85rem }

@@ -84,8 +84,10 @@ view Details(photo: Photo, occasion: Occasion) {
     <div class="row">
       <Sides occasion={occasion.id()} name="this occasion"/><NameButton occasion={occasion}/>
     </div>
-    if not results.clashing.is_empty() {
-      <p id="viewer-clash" role="alert">{dead_end.contradiction()}</p>
+    if not results.clashes.is_empty() {
+      <div id="viewer-clash" role="alert">
+        for named in results.clashes key named[0].topic() { <p>{dead_end.contradiction(named)}</p> }
+      </div>
     }
   </div>
 }
