@@ -7,6 +7,7 @@ import ../notes
 import ../results
 import ../rules/captions { listed }
 import ../rules/library { Occasion }
+import ../rules/neighbors
 import ../rules/photos { Photo }
 import ../rules/verdict
 import ../scene/scene { Scene }
@@ -52,8 +53,8 @@ pub view Viewer() {
     <div class="details" on.keydown={step_by_key(event.key, occasion, photo.id)}>
       <Details photo={photo} occasion={occasion}/>
       <div class="part neighbors">
-        <Neighbor label="What came before" position={position - 1}/>
-        <Neighbor label="What came after" position={position + 1}/>
+        <Neighbor label="What came before" offered={neighbors.before(album.library, occasion)}/>
+        <Neighbor label="What came after" offered={neighbors.after(album.library, occasion)}/>
       </div>
     </div>
     <Filmstrip occasion={occasion} current={photo.id}/>
@@ -107,8 +108,8 @@ fn reason(photo: Photo) -> Text {
   }
 }
 
-view Neighbor(label: Str, position: Int) {
-  occasion = album.library.occasions.get(position) else return
+view Neighbor(label: Str, offered: Occasion?) {
+  occasion = offered else return
 
   <button class="plain neighbor" aria-label={label} on.click={open(occasion.photos[0])}>
     <Scene photo={occasion.photos[0]}/>

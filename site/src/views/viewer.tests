@@ -51,7 +51,7 @@ test "the arrow keys go through an occasion, and its neighbors are a click away"
 }
 
 // The dates of what came before and what came after. One that isn't offered is blank.
-fn neighbors(tab: BrowserTab) -> List<Text> {
+fn neighbor_dates(tab: BrowserTab) -> List<Text> {
   ["before", "after"].map(side => tab.texts(css("[aria-label='What came {side}'] small")).join(""))
 }
 
@@ -59,24 +59,24 @@ test "what came before and after a print lies outside its range" {
   tab = open_tab("/")
   tab.click(css(".occasion:first-child .tile:first-child .picture"))
   expect tab.texts(css(".taken")) == ["About 2005–2006"]
-  expect neighbors(tab) == ["", "5 Jan 2008"]
+  expect neighbor_dates(tab) == ["", "5 Jan 2008"]
   tab.click("What came after")
   expect tab.texts(css(".neighbor b")) == ["What came after"]
 
   for button in ["Close", "Search by this memory"] { tab.click(button) }
   tab.click(css(".occasion:first-child .tile:first-child .picture"))
   expect tab.texts(css(".taken")) == ["About 2015–2017"]
-  expect neighbors(tab) == ["28 Dec 2014", "14 Jan 2018"]
+  expect neighbor_dates(tab) == ["28 Dec 2014", "14 Jan 2018"]
 }
 
 test "prints aren't offered as what came before or after" {
   tab = open_tab("/")
   tab.click("Turning points")
   open_photo(tab, photos_on("2016-08-20")[0])
-  expect neighbors(tab)[0] == "20–23 Jul 2016"
+  expect neighbor_dates(tab)[0] == "20–23 Jul 2016"
   tab.click("Close")
   open_photo(tab, photos_on("2019-04-06")[0])
-  expect neighbors(tab)[1] == "21 Apr 2019"
+  expect neighbor_dates(tab)[1] == "21 Apr 2019"
 }
 
 test "a print says which parts of its range keep it in" {
