@@ -39,6 +39,11 @@ It's written in Stet, whose pages are experimental, and has been tried only in C
 - Proved: memories are named exactly when no date in the library fits them all, and those left unnamed can always all be right. Each contradiction's memories are the searcher's own and can't all be right, but without any one of them the rest could be. No memory is in two, and none is named while a photo fits.
 - Only tested: that the page shows them all, marks them on the timeline, names them in the viewer and brings them into view, and what it promises for letting one go.
 
+**Whatever is offered as before or after lies wholly on that side.** "What came before" is the latest dated occasion that ends before the opened one's range starts, and "What came after" is the earliest that starts after its range ends. Prints are never offered. If there's none, that button is left out.
+
+- Proved: what's offered is one of the library's dated occasions, with every photo on that side. No other such occasion is nearer, and one is offered whenever there is one.
+- Only tested: that each button shows and opens the occasion for its own side.
+
 **A change to the memories, the landmarks or the collection leaves the other two alone.** So "Start over" keeps the names and the hearts.
 
 - Proved of each of the `Notebook`'s eight changes, and a new one would need the same claim. Changing one memory, name or collected photo affects no other, and no topic has two memories. The collection lists just the collected photos, in date order.

@@ -19,7 +19,10 @@ pub fn before(library: Library, occasion: Occasion) -> Occasion? {
     }
   }
 
-  library.occasions.get((try library.occasions.find(occasion)) - 1)
+  start = occasion.span().first
+  library.occasions
+    .filter(other => not other.is_prints() and other.span().last < start)
+    .max_by(other => (other.span().last, other.span().first))
 }
 
 // The earliest dated occasion that starts after this one's range ends.
@@ -34,5 +37,8 @@ pub fn after(library: Library, occasion: Occasion) -> Occasion? {
     }
   }
 
-  library.occasions.get((try library.occasions.find(occasion)) + 1)
+  end = occasion.span().last
+  library.occasions
+    .filter(other => not other.is_prints() and other.span().first > end)
+    .min_by(other => (other.span().first, other.span().last))
 }
