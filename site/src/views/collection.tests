@@ -2,7 +2,7 @@ import test_tabs { css, open_tab }
 import ../album { Roll }
 import ../rules/captions
 import ./odd_roll { OddRoll, odd_photo }
-import ./tab_steps { open_photo, open_with_his_memory, photos_on }
+import ./tab_steps { open_photo, open_with_his_memory, photos_on, sledding_at }
 
 with test_tabs
 
@@ -60,4 +60,21 @@ test "the collection is in date order, with a print at the middle of its range" 
   tab.click(css(".occasion:first-child .tile:first-child .heart"))
   tab.click("Collected (2)")
   expect tab.texts(css(".collection small")) == ["About 2015–2017", "18 Dec 2016, 16:36:35"]
+}
+
+test "a stack's heart shows a frame that was collected in the viewer, and puts it back" {
+  (tab, top, third) = (open_tab("/"), sledding_at("17:05:25"), sledding_at("17:05:29"))
+  tab.click("Search by this memory")
+  open_photo(tab, top)
+  for button in [css("#frame-{third.id}"), "Collect", "Close"] { tab.click(button) }
+  lit_heart = css(".heart[aria-pressed=true]")
+  expect tab.texts(lit_heart) == ["1"]
+  expect tab.texts(css(".tile:has([aria-pressed=true]) .tag")) == ["7"]
+
+  tab.click(lit_heart)
+  expect tab.is_visible("Collected (0)") and tab.count(lit_heart) == 0
+  tab.click("Undo")
+  expect tab.is_visible("Collected (1)")
+  open_photo(tab, top)
+  expect tab.attribute(css(".frame:has(.collected)"), "id") == "frame-{third.id}"
 }

@@ -32,6 +32,12 @@ pub fn photos_on(day: Str) -> List<Photo> {
   camera.all_photos().filter(photo => not photo.is_print() and "{days_of(photo)[0]}" == day)
 }
 
+// A photo of 18 Dec 2016, which has a burst of seven that starts at 17:05:25.
+pub fn sledding_at(time: Str) -> Photo {
+  found = photos_on("2016-12-18").first_where(photo => captions.photo_date(photo).ends_with(time))
+  found else panic("no photo was taken then")
+}
+
 pub fn open_photo(tab: BrowserTab, photo: Photo) { tab.click("Open {captions.photo_label(photo)}") }
 
 // `is_visible` is also true of something that's scrolled out of the window.
