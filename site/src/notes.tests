@@ -1,22 +1,15 @@
 // The notebook's claims don't say which change a button makes, so these read back what's saved.
 import json
-import test_tabs { BrowserTab, css, open_blank_tab }
+import test_tabs { BrowserTab, css }
 import ./album { Roll }
 import ./views/odd_roll { OddRoll }
-import ./views/tab_steps { headline, photos_on }
+import ./views/tab_steps { headline, open_with_saved, photos_on }
 
 with test_tabs
 
 fn saved(tab: BrowserTab) -> (List<Memory>, List<Text>, Set<Int>) {
   notebook = json.decode<Notebook>(tab.stored(:local, "notebook") else "")
   (notebook.memories, notebook.landmarks.values(), notebook.collection)
-}
-
-fn open_with_saved(text: Str) -> BrowserTab {
-  tab = open_blank_tab()
-  tab.store(:local, "notebook", text)
-  tab.visit("/")
-  tab
 }
 
 test "each button changes its own part of the notebook, and leaves the other two" {

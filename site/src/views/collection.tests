@@ -1,8 +1,10 @@
-import test_tabs { css, open_tab }
+import json
+import test_tabs { BrowserTab, css, open_tab }
 import ../album { Roll }
 import ../rules/captions
+import ../rules/notebook { Notebook }
 import ./odd_roll { OddRoll, odd_photo }
-import ./tab_steps { open_photo, open_with_his_memory, photos_on, sledding_at }
+import ./tab_steps { open_photo, open_with_his_memory, open_with_saved, photos_on, sledding_at }
 
 with test_tabs
 
@@ -77,4 +79,39 @@ test "a stack's heart shows a frame that was collected in the viewer, and puts i
   expect tab.is_visible("Collected (1)")
   open_photo(tab, top)
   expect tab.attribute(css(".frame:has(.collected)"), "id") == "frame-{third.id}"
+}
+
+fn open_with_collected(ids: [Int], has_maya: Bool) -> BrowserTab {
+  var notebook = Notebook()
+  notebook.collect(ids)
+  notebook.remember(:person(:maya, has_maya))
+  open_with_saved(json.encode(notebook))
+}
+
+fn saved_collection(tab: BrowserTab) -> Set<Int> {
+  json.decode<Notebook>(tab.stored(:local, "notebook") else "").collection
+}
+
+test "a stack's heart stands for whichever frames are collected, even hidden ones"
+    with Roll = OddRoll {} {
+  var frames = List<Int>()
+  for id in 1..=4 {
+    if each(false, true) { frames.push(id) }
+  }
+
+  (has_maya, top) = each((false, 1), (true, 2))
+  elsewhere: List<Int> = [5, 8]
+  tab = open_with_collected(frames + elsewhere, has_maya)
+  heart = "Collect {captions.photo_label(odd_photo(top))}"
+  expect tab.attribute(heart, "aria-pressed") == "{not frames.is_empty()}"
+  expect tab.texts(heart) == [if frames.is_empty() { "" } else { "{frames.size}" }]
+
+  tab.click(heart)
+  if frames.is_empty() {
+    expect saved_collection(tab) == Set.of(elsewhere + [top])
+  } else {
+    expect saved_collection(tab) == Set.of(elsewhere)
+    tab.click("Undo")
+    expect saved_collection(tab) == Set.of(elsewhere + frames)
+  }
 }

@@ -1,5 +1,5 @@
 // Steps and answers that the page tests share.
-import test_tabs { BrowserTab, css, open_tab }
+import test_tabs { BrowserTab, css, open_blank_tab, open_tab }
 import time { Date }
 import ../family/camera
 import ../family/story
@@ -10,6 +10,13 @@ import ../rules/photos { Photo }
 pub fn open_with_his_memory() -> BrowserTab {
   tab = open_tab("/")
   for answer in ["Winter", "After the move", "Before the dog arrived"] { tab.click(answer) }
+  tab
+}
+
+pub fn open_with_saved(text: Str) -> BrowserTab {
+  tab = open_blank_tab()
+  tab.store(:local, "notebook", text)
+  tab.visit("/")
   tab
 }
 
