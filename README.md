@@ -64,7 +64,9 @@ Every proof stops at the edge of site/src/rules. What the page passes to the rul
 - A name has up to 40 characters. It can't be blank, or differ from another only in case, repeated spaces or invisible characters.
 - Prints are listed at the middle of their range. They show a season only if their whole range is in it.
 - A stack that's partly hidden still shows its full size, with its first frame that fits on top.
-- The heart on a stack collects its top photo. A collected photo stays, with a note, when a memory rules it out.
+- A stack's heart is lit when any of its frames is collected, even a hidden one, and says how many. Unlit, it collects the top photo. Lit, it puts back all the collected frames. The viewer's filmstrip marks them.
+- A turning point shows one photo, and its heart is for that photo alone.
+- A collected photo stays, with a note, when a memory rules it out.
 - "Start over", "Search by this memory" and putting photos back can be undone for ten seconds. Undo keeps whatever was said or collected since, and two fresh starts in that time are undone together. Nothing else has an Undo, including removing a name and forgetting one memory.
 - What's saved refers to photos by id, so the made-up library has to stay the same. A test pins it.
 - A browser that's killed can lose its last minute of changes, and of two tabs that save in the same instant, one can lose its change.

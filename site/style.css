@@ -8,6 +8,7 @@
   --panel: light-dark(#f3ebdd, #241f1b);
   --frost: light-dark(#dce9f5, #22303f);
   --glow: light-dark(#f8e6cf, #392a1f);
+  --heart: #d63a4a;
   --photo-paper: light-dark(#fff, #ddd5c8);
   --photo-shadow: 0 1px 3px #3a281450;
 }
@@ -49,7 +50,7 @@ button:where(:not([class], [role])) { background: var(--card); box-shadow: 0 0 0
 .cards figure { margin: 0 }
 .cards figcaption { display: grid; justify-items: start; gap: .25rem; margin-top: .6rem; color: var(--foreground); font-size: .92rem }
 .cards .row { --gap: .2rem }
-[data-collect][aria-pressed=true] svg { fill: #d63a4a; color: #d63a4a }
+[data-collect][aria-pressed=true] svg { fill: var(--heart); color: var(--heart) }
 .scene { display: block; width: 100%; height: auto; aspect-ratio: 4 / 3 }
 .scene.print { filter: sepia(.45) contrast(.92) }
 

@@ -77,8 +77,10 @@ pub fn are_collected(photos: [Photo]) -> Bool {
 
 pub fn toggle_collected(photos: [Photo]) {
   ids = photos.map(photo => photo.id)
-  if are_collected(photos) { put_back(ids) } else { @store.change(it => it.collect(ids)) }
+  if are_collected(photos) { put_back(ids) } else { collect(ids) }
 }
+
+pub fn collect(ids: [Int]) { @store.change(it => it.collect(ids)) }
 
 // Each call has its own Undo, which adds the photos again, and so keeps any collected meanwhile.
 pub action put_back(ids: List<Int>) {
@@ -86,6 +88,6 @@ pub action put_back(ids: List<Int>) {
 
   @store.change(it => it.put_back(ids))
   if await toasts.show_with_button("Put back {ids.size.with_noun("photo", "photos")}.", "Undo") {
-    @store.change(it => it.collect(ids))
+    collect(ids)
   }
 }

@@ -74,13 +74,13 @@ pub fn Search.occasions_in(self, library: Library) -> List<Occasion> {
   library.occasions.filter(occasion => occasion.photos.any(photo => @keeps(photo)))
 }
 
-// What's left of one of an occasion's stacks, which has `size` photos in all.
-pub data Stack { size: Size, kept: List<Photo> }
+// One of an occasion's stacks, and what's left of it.
+pub data Stack { frames: List<Photo>, kept: List<Photo> }
 
 pub fn Search.sift(self, occasion: Occasion) -> List<Stack> {
   // A search only hides photos. It never joins two stacks, splits one or moves a photo.
   claim result.size == occasion.stacks.size
-  claim every i in 0..result.size { result[i].size == occasion.stacks[i].size }
+  claim every i in 0..result.size { result[i].frames == occasion.stacks[i] }
   claim every i in 0..result.size {
     result[i].kept == occasion.stacks[i].filter(photo => @keeps(photo))
   }
@@ -88,7 +88,7 @@ pub fn Search.sift(self, occasion: Occasion) -> List<Stack> {
   claim result.flat_map(stack => stack.kept) == occasion.photos.filter(photo => @keeps(photo))
 
   stacks = occasion.stacks.map(stack => Stack {
-    size: stack.size,
+    frames: stack,
     kept: stack.filter(photo => @keeps(photo)),
   })
 

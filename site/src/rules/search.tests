@@ -57,5 +57,5 @@ test "hiding the middle of a burst doesn't split its stack" {
   ])
 
   stacks = Search(library, [:person(:maya, true)]).sift(library.occasions[0])
-  expect stacks.map(stack => (stack.size, ids(stack.kept))) == [(3, [1, 3])]
+  expect stacks.map(stack => (stack.frames.size, ids(stack.kept))) == [(3, [1, 3])]
 }

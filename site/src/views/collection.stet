@@ -29,7 +29,7 @@ pub view Collection() {
   <div class="cards collection" tabindex="-1">
     for photo in notes.collected {
       <figure>
-        <Tile photo={photo}/>
+        <Tile photo={photo} frames={[photo]}/>
         <figcaption>
           <b>{captions.photo_title(photo)}</b>
           <small class="muted">{captions.photo_date(photo)}</small>

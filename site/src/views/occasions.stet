@@ -50,7 +50,7 @@ view OccasionRow(occasion: Occasion) {
     <div class="tiles">
       for i, stack in @stacks key i {
         top = stack.kept.first() else continue
-        <Tile photo={top} frames={stack.size}/>
+        <Tile photo={top} frames={stack.frames}/>
       }
     </div>
   </li>

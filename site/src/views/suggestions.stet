@@ -16,8 +16,9 @@ pub view Suggestions() {
   <div class="cards suggestions">
     for point in @points key point.occasion.id() {
       date = captions.occasion_date(point.occasion)
+      cover = point.occasion.cover()
       <figure>
-        <Tile photo={point.occasion.cover()}/>
+        <Tile photo={cover} frames={[cover]}/>
         <figcaption>
           <b>{point.reason}</b>
           <small class="muted">{date}</small>

@@ -32,14 +32,19 @@
   position: absolute;
   top: .4rem;
   right: .4rem;
-  display: grid;
-  place-items: center;
-  width: 1.8rem;
+  display: flex;
+  align-items: center;
+  justify-content: center;
+  gap: .2rem;
+  min-width: 1.8rem;
   height: 1.8rem;
-  border-radius: 50%;
+  padding-inline: .4rem;
+  border-radius: .9rem;
   background: #ffffffe6;
   color: #4a3d33;
 }
+
+.count { font-size: .78rem; font-weight: 600 }
 
 @media (hover: hover) {
   .tile:not(:hover, :focus-within) .heart[aria-pressed=false] { opacity: 0 }

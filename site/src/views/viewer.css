@@ -26,8 +26,10 @@ h3 { margin: 0; font-size: 1.05rem }
 .filmstrip { grid-column: 1 / -1; display: flex; gap: .2rem; overflow-x: auto; padding-bottom: .3rem }
 .frames { display: flex; gap: 3px; padding: 4px; border-radius: 6px }
 .burst { background: light-dark(#4a3d33, #6d6258) }
-.frame { display: block; flex: none; width: 5.5rem }
+.frame { position: relative; display: block; flex: none; width: 5.5rem }
 .frame[aria-current=true] { outline: 3px solid var(--primary); outline-offset: 0 }
+.collected { position: absolute; top: .2rem; right: .2rem; display: grid; padding: .2rem; border-radius: 50%; background: #ffffffe6 }
+.collected :global(svg) { width: .8rem; height: .8rem; fill: var(--heart); color: var(--heart) }
 .dimmed :global(.scene) { opacity: .35; filter: grayscale(1) }
 
 @media (max-width: 50rem) {

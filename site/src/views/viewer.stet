@@ -136,15 +136,18 @@ view Filmstrip(occasion: Occasion, current: Int) {
     for stack in occasion.stacks key stack[0].id {
       <div class="frames" class.burst={stack.size > 1}>
         for photo in stack {
+          is_collected = notes.book.collection.has(photo.id)
           <button
             id="frame-{photo.id}"
             class="plain frame"
             class.dimmed={not results.current.keeps(photo)}
             aria-label={captions.photo_label(photo)}
+            aria-description={if is_collected { "Collected" } else { none }}
             aria-current={photo.id == current}
             on.click={open(photo)}
           >
             <Scene photo={photo}/>
+            if is_collected { <span class="collected"><Icon name={icons.heart}/></span> }
           </button>
         }
       </div>
