@@ -115,3 +115,23 @@ test "a stack's heart stands for whichever frames are collected, even hidden one
     expect saved_collection(tab) == Set.of(elsewhere + frames)
   }
 }
+
+// A card of one photo has no badge.
+fn card_sizes(tab: BrowserTab) -> List<Text> {
+  List.filled_by(tab.count(css(".collection figure")), i => {
+    tab.texts(css(".collection figure:nth-child({i + 1}) .stacked .tag")).first() else "1"
+  })
+}
+
+test "an occasion's seven tiles are collected as seven cards" {
+  tab = open_tab("/")
+  tab.click("Search by this memory")
+  tab.click("Collect the likely photos of 18 Dec 2016")
+  tab.click("Collected (15)")
+  expect card_sizes(tab) == ["1", "1", "7", "1", "3", "1", "1"]
+  tab.click("Download the list")
+  expect tab.downloads()[0].text().lines().size == 15
+
+  tab.click(css(".collection figure:nth-child(3) .heart"))
+  expect tab.is_visible("Collected (8)") and card_sizes(tab) == ["1", "1", "1", "3", "1", "1"]
+}
