@@ -1,9 +1,11 @@
 // The likely pictures that have been put aside. They stay here whatever the memories say.
 import browser
 import icons { Icon }
+import ../album
 import ../notes
 import ../results
 import ../rules/captions
+import ../rules/cards
 import ./tile { Tile }
 
 fn download_list() {
@@ -27,13 +29,14 @@ pub view Collection() {
     </button>
   </div>
   <div class="cards collection" tabindex="-1">
-    for photo in notes.collected {
+    for card in cards.arrange(album.library, notes.book.collection) key card[0].id {
+      top = card[0]
       <figure>
-        <Tile photo={photo} frames={[photo]}/>
+        <Tile photo={top} frames={card}/>
         <figcaption>
-          <b>{captions.photo_title(photo)}</b>
-          <small class="muted">{captions.photo_date(photo)}</small>
-          if not results.current.keeps(photo) {
+          <b>{captions.photo_title(top)}</b>
+          <small class="muted">{captions.photo_date(top)}</small>
+          if not card.any(photo => results.current.keeps(photo)) {
             <span class="badge warning">"Doesn't fit your memories"</span>
           }
         </figcaption>
