@@ -44,9 +44,14 @@ It's written in Stet, whose pages are experimental, and has been tried only in C
 - Proved: what's offered is one of the library's dated occasions, with every photo on that side. No other such occasion is nearer, and one is offered whenever there is one.
 - Only tested: that each button shows and opens the occasion for its own side.
 
+**Every collected photo is on exactly one card, and no other photo is on any.** The collected frames of one stack share a card, which shows their number if there are several. Its heart puts them all back. It says "Doesn't fit your memories" when none of them fits. The tab's number and the download cover every collected photo.
+
+- Proved: that rule, and that each card has just the collected frames of one stack, with the earliest on top. The cards are in the date order of their top photos.
+- Only tested: that the page draws those cards, with their numbers, hearts and notes.
+
 **A change to the memories, the landmarks or the collection leaves the other two alone.** So "Start over" keeps the names and the hearts.
 
-- Proved of each of the `Notebook`'s eight changes, and a new one would need the same claim. Changing one memory, name or collected photo affects no other, and no topic has two memories. The collection lists just the collected photos, in date order.
+- Proved of each of the `Notebook`'s eight changes, and a new one would need the same claim. Changing one memory, name or collected photo affects no other, and no topic has two memories. The list that's counted and downloaded has just the collected photos, in date order.
 - Proved: undoing a fresh start keeps every memory but the clues that it began with. It brings back each earlier memory, unless there's a newer one on its topic, and adds no other.
 - Checked at run time: a saved notebook that has two memories on one topic isn't used.
 - Only tested: which change each button makes, when Undo is offered and for what, what counts as one topic, which names are refused, and saving.
@@ -66,7 +71,7 @@ Every proof stops at the edge of site/src/rules. What the page passes to the rul
 - A stack that's partly hidden still shows its full size, with its first frame that fits on top.
 - A stack's heart is lit when any of its frames is collected, even a hidden one, and says how many. Unlit, it collects the top photo. Lit, it puts back all the collected frames. The viewer's filmstrip marks them.
 - A turning point shows one photo, and its heart is for that photo alone.
-- A collected photo stays, with a note, when a memory rules it out.
+- A collected photo stays when a memory rules it out.
 - "Start over", "Search by this memory" and putting photos back can be undone for ten seconds. Undo keeps whatever was said or collected since, and two fresh starts in that time are undone together. Nothing else has an Undo, including removing a name and forgetting one memory.
 - What's saved refers to photos by id, so the made-up library has to stay the same. A test pins it.
 - A browser that's killed can lose its last minute of changes, and of two tabs that save in the same instant, one can lose its change.

@@ -80,6 +80,9 @@ pub fn cut(roll: [Photo], group: Group) -> List<List<Photo>> {
   claim result.flat_map(run => run) == roll
   claim every run in result { not run.is_empty() and has_no_gap(group, run) }
   claim are_parted_by_gaps(group, result)
+  claim if is_in_roll_order(roll) {
+    every run in result { is_in_roll_order(run) }
+  }
 
   var runs = List<List<Photo>>(), start = 0
   for i, photo in roll {
@@ -95,4 +98,13 @@ pub fn cut(roll: [Photo], group: Group) -> List<List<Photo>> {
   }
 
   runs
+}
+
+pub proof fn stack_is_in_time_order(stack: [Photo]) {
+  require is_in_roll_order(stack) and has_no_gap(:stack, stack)
+  claim every later in 0..stack.size {
+    every earlier in 0..later { stack[earlier].taken.first <= stack[later].taken.first }
+  }
+
+  if stack.size > 1 { stack_is_in_time_order(stack[..stack.size - 1]) }
 }

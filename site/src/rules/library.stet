@@ -7,6 +7,7 @@ import ./spans { Instant, Span }
 pub type Occasion { pub readonly photos: List<Photo>, pub readonly stacks: List<List<Photo>> }
   claim not @photos.is_empty() and has_no_gap(:occasion, @photos)
   claim every stack in @stacks { not stack.is_empty() and has_no_gap(:stack, stack) }
+  claim every stack in @stacks { is_in_roll_order(stack) }
   // Folding bursts into stacks neither loses a photo nor repeats one.
   claim @stacks.flat_map(stack => stack) == @photos
   // No burst is split between two stacks.
@@ -14,6 +15,7 @@ pub type Occasion { pub readonly photos: List<Photo>, pub readonly stacks: List<
 
 fn Occasion.new(photos: [Photo]) -> Occasion {
   proved require not photos.is_empty() and has_no_gap(:occasion, photos)
+  proved require is_in_roll_order(photos)
 
   Occasion { photos, stacks: grouping.cut(photos, :stack) }
 }

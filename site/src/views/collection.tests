@@ -4,7 +4,9 @@ import ../album { Roll }
 import ../rules/captions
 import ../rules/notebook { Notebook }
 import ./odd_roll { OddRoll, odd_photo }
-import ./tab_steps { open_photo, open_with_his_memory, open_with_saved, photos_on, sledding_at }
+import ./tab_steps {
+  download, lines_for, open_photo, open_with_his_memory, open_with_saved, photos_on, sledding_at,
+}
 
 with test_tabs
 
@@ -28,7 +30,7 @@ test "collecting an occasion takes its likely photos, each of them once" {
   tab.click("Collect {captions.photo_label(likely[1])}")
   tab.click("Collect the likely photos of 18 Dec 2016")
   tab.click("Collected ({likely.size})")
-  expect tab.texts(css(".collection small")) == likely.map(captions.photo_date)
+  expect download(tab) == lines_for(likely)
 }
 
 test "putting everything back can be undone, without losing what was collected since" {
@@ -51,9 +53,7 @@ test "a heart collects or puts back only its own photo" with Roll = OddRoll {} {
   tab.click("Collect")
   tab.click("Close")
   tab.click("Collected (4)")
-  tab.click("Download the list")
-  expect tab.downloads()[0].text()
-    == [1, 5, 7, 11].map(id => "Photo {id}: {captions.photo_label(odd_photo(id))}\n").join("")
+  expect download(tab) == lines_for([1, 5, 7, 11].map(odd_photo))
 }
 
 test "the collection is in date order, with a print at the middle of its range" {
@@ -92,13 +92,11 @@ fn saved_collection(tab: BrowserTab) -> Set<Int> {
   json.decode<Notebook>(tab.stored(:local, "notebook") else "").collection
 }
 
+fn each_part_of_burst() -> List<Int> { [1, 2, 3, 4].filter(_ => each(false, true)) }
+
 test "a stack's heart stands for whichever frames are collected, even hidden ones"
     with Roll = OddRoll {} {
-  var frames = List<Int>()
-  for id in 1..=4 {
-    if each(false, true) { frames.push(id) }
-  }
-
+  frames = each_part_of_burst()
   (has_maya, top) = each((false, 1), (true, 2))
   elsewhere: List<Int> = [5, 8]
   tab = open_with_collected(frames + elsewhere, has_maya)
@@ -129,9 +127,23 @@ test "an occasion's seven tiles are collected as seven cards" {
   tab.click("Collect the likely photos of 18 Dec 2016")
   tab.click("Collected (15)")
   expect card_sizes(tab) == ["1", "1", "7", "1", "3", "1", "1"]
-  tab.click("Download the list")
-  expect tab.downloads()[0].text().lines().size == 15
+  expect download(tab).lines().size == 15
 
   tab.click(css(".collection figure:nth-child(3) .heart"))
   expect tab.is_visible("Collected (8)") and card_sizes(tab) == ["1", "1", "1", "3", "1", "1"]
+}
+
+test "a card has its earliest frame on top, and fits if any frame does" with Roll = OddRoll {} {
+  frames = each_part_of_burst()
+  earliest = frames.first() else return
+  tab = open_with_collected(frames.reversed(), true)
+  tab.click("Collected ({frames.size})")
+  expect card_sizes(tab) == ["{frames.size}"]
+  expect tab.texts(css(".collection small")) == [captions.photo_date(odd_photo(earliest))]
+  expect tab.is_visible("Doesn't fit your memories") == not (frames.has(2) or frames.has(4))
+
+  tab.click("Collect {captions.photo_label(odd_photo(earliest))}")
+  expect tab.is_visible("Collected (0)")
+  tab.click("Undo")
+  expect saved_collection(tab) == Set.of(frames)
 }

@@ -4,7 +4,9 @@ import ../rules/library { Library }
 import ../rules/photos { Photo }
 import ../rules/samples { Steps, roll_of }
 import ./odd_roll { OddRoll, odd_photo, odd_photos, story_days }
-import ./tab_steps { his_photos, is_in_window, open_with_his_memory, photos_on }
+import ./tab_steps {
+  download, his_photos, is_in_window, lines_for, open_with_his_memory, photos_on,
+}
 
 with test_tabs
 
@@ -95,7 +97,8 @@ test "a partly hidden stack gives the collection only frames that fit" with Roll
   tab.click("Collect the likely photos of 1 Jul 2015")
   tab.click("Collected (4)")
   expect tab.texts(css(".collection small"))
-    == [2, 4, 6, 8].map(id => captions.photo_date(odd_photo(id)))
+    == [2, 6, 8].map(id => captions.photo_date(odd_photo(id)))
+  expect download(tab) == lines_for([2, 4, 6, 8].map(odd_photo))
 }
 
 fn whole_roll(steps: Steps) -> List<Photo> { roll_of(steps) + story_days(steps.size + 1) }

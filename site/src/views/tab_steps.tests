@@ -47,6 +47,15 @@ pub fn sledding_at(time: Str) -> Photo {
 
 pub fn open_photo(tab: BrowserTab, photo: Photo) { tab.click("Open {captions.photo_label(photo)}") }
 
+pub fn download(tab: BrowserTab) -> Text {
+  tab.click("Download the list")
+  tab.downloads()[0].text()
+}
+
+pub fn lines_for(photos: [Photo]) -> Text {
+  photos.map(photo => "Photo {photo.id}: {captions.photo_label(photo)}\n").join("")
+}
+
 // `is_visible` is also true of something that's scrolled out of the window.
 pub fn is_in_window(tab: BrowserTab, target: Str, window_height: Int) -> Bool {
   box = tab.bounding_box(target)
