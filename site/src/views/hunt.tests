@@ -30,3 +30,20 @@ test "a hunt stays put away until another is asked for, whose clues replace the 
   tab.click("Search by this memory")
   expect tab.texts(css(".hunt p")) == ["“It was {listed(tab.texts(css(".phrase")))}.”"]
 }
+
+const first_memory = "“It was in winter, after the move and before the dog arrived.”"
+const way_back = "Back to Dad's first memory"
+
+test "Dad's first memory can be got back, and searched by again after a stray answer" {
+  tab = open_tab("/")
+  for button in ["Summer", "Try another memory"] { tab.click(button) }
+  tab.reload()
+  tab.click(way_back)
+  expect tab.is_visible(first_memory) and tab.texts(css(".phrase")) == ["in summer"]
+
+  tab.click("Search by this memory")
+  expect headline(tab) == "264 photos could be the one"
+  expect not tab.is_visible("Search by this memory")
+  for button in ["Biscuit: not sure", "Search by this memory"] { tab.click(button) }
+  expect headline(tab) == "264 photos could be the one"
+}
