@@ -1,4 +1,8 @@
-import test_tabs { css, open_tab }
+import json
+import test_tabs { BrowserTab, css, open_tab }
+import ../album { Roll }
+import ../rules/memories { Memory }
+import ./odd_roll { OddRoll }
 import ./tab_steps { headline, his_photos, open_photo, photos_on }
 
 with test_tabs
@@ -46,4 +50,39 @@ test "Dad's first memory can be got back, and searched by again after a stray an
   expect not tab.is_visible("Search by this memory")
   for button in ["Biscuit: not sure", "Search by this memory"] { tab.click(button) }
   expect headline(tab) == "264 photos could be the one"
+}
+
+fn show_hunt(tab: BrowserTab, hunt: Hunt?) {
+  tab.store(:local, "hunt", "\{\"hunt\":{json.encode(hunt)}}")
+}
+
+test "every other hunt, found or not, and no hunt at all, has a way back to the first"
+    with Roll = OddRoll {} {
+  tab = open_tab("/")
+  for button in ["Summer", "Collect the likely photos of 1 Jul 2015"] { tab.click(button) }
+  notebook = tab.stored(:local, "notebook")
+  clues: List<Memory> = [:seasons([:winter]), :landmark(10, :after), :landmark(12, :before)]
+  first = Hunt { photo: 11, clues, is_found: each(false, true) }
+  show_hunt(tab, first)
+  expect tab.is_visible("Found it") == first.is_found and not tab.is_visible(way_back)
+
+  others: List<Hunt?> = [none, Hunt { ..first, photo: 8 }, Hunt { ..first, clues: clues[..2] }]
+  show_hunt(tab, each(others))
+  tab.click(way_back)
+  expect tab.is_visible(first_memory) and not tab.is_visible(way_back)
+  expect tab.stored(:local, "notebook") == notebook
+}
+
+test "a search by the clues is offered unless they're just what's remembered"
+    with Roll = OddRoll {} {
+  tab = open_tab("/")
+  clues = ["Before the dog arrived", "Winter", "After the move"].filter(_ => each(false, true))
+  for clue in clues { tab.click(clue) }
+  extra = each("", "Dad: not sure", "Biscuit: not sure")
+  if extra != "" { tab.click(extra) }
+
+  has_all = clues.size == 3
+  expect tab.has_text(css(".hunt"), "Add what you can make out") == has_all
+  expect tab.is_visible(css(".primary", text: "Search by this memory")) == not has_all
+  expect tab.is_visible(css(".link", text: "Search by this memory")) == (has_all and extra != "")
 }
