@@ -14,6 +14,9 @@ live store = storage.slot("hunt", Saved { hunt: fathers_hunt() })
 
 pub live current = @store.value.hunt
 
+// A later hunt can be for the same photo, by other clues.
+pub live is_on_first = @current is some(hunt) and Hunt { ..hunt, is_found: false } == fathers_hunt()
+
 fn fathers_hunt() -> Hunt {
   Hunt {
     photo: album.occasion_on(story.snowman_day).cover().id,
@@ -33,6 +36,8 @@ pub fn begin_another() {
   hunt = Hunt.for_photo(choices[Random.below(choices.size)], landmarks, album.library)
   @store.set(Saved { hunt })
 }
+
+pub fn return_to_first() { @store.set(Saved { hunt: fathers_hunt() }) }
 
 pub fn put_away() { @store.set(Saved { hunt: none }) }
 

@@ -3,6 +3,7 @@ import ../album
 import ../hunting
 import ../notes
 import ../results
+import ./hunt { FirstHuntButton }
 import ./jog { Jog }
 
 pub view Headline() {
@@ -28,6 +29,7 @@ pub view Headline() {
     <div class="row end">
       if hunting.current is none {
         <button class="ghost" on.click={hunting.begin_another()}>"Chase a memory"</button>
+        <FirstHuntButton class="ghost"/>
       }
       <button disabled={results.likely.is_empty()} on.click={@is_jogging = true}>
         <Icon name={icons.lightbulb}/>"Jog my memory"

@@ -15,6 +15,7 @@
 .words { display: grid; align-content: center; justify-items: start; gap: .55rem }
 .words small { color: var(--primary-text); font-weight: 600; letter-spacing: .08em; text-transform: uppercase }
 .words p { margin: 0; font: italic clamp(1.3rem, 1.75vw, 1.75rem)/1.2 var(--font-heading); overflow-wrap: anywhere }
+.words .row { column-gap: 1rem }
 .reply { margin: 0; font: italic 1.1rem/1.2 var(--font-heading) }
 .reply.right { color: var(--success); font-size: 1.5rem; font-weight: 700 }
 

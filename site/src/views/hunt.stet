@@ -23,7 +23,10 @@ pub view HuntBanner() {
       if hunt.is_found and photo is some(wanted) {
         <small>"Found it"</small>
         <p>"{captions.photo_title(wanted)}, on {captions.dates(wanted.taken)}."</p>
-        <button class="primary" on.click={hunting.begin_another()}>"Chase another memory"</button>
+        <div class="row">
+          <button class="primary" on.click={hunting.begin_another()}>"Chase another memory"</button>
+          <FirstHuntButton class="link"/>
+        </div>
       } else {
         <Clues hunt={hunt}/>
       }
@@ -47,11 +50,21 @@ view Clues(hunt: Hunt) {
       <span class="muted">
         "Add what you can make out through the haze, then open the photo that looks right."
       </span>
+      if notes.remembered.any(memory => not hunt.clues.has(memory)) {
+        <button class="link" on.click={search()}>"Search by this memory"</button>
+      }
     } else {
       <button class="primary" on.click={search()}>"Search by this memory"</button>
     }
     <button class="link" on.click={hunting.begin_another()}>"Try another memory"</button>
+    <FirstHuntButton class="link"/>
   </div>
+}
+
+pub view FirstHuntButton(...button) {
+  if hunting.is_on_first { return }
+
+  <button on.click={hunting.return_to_first()} ...>"Back to Dad's first memory"</button>
 }
 
 pub view GuessButton(photo: Photo) {
