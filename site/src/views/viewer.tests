@@ -2,7 +2,7 @@ import test_tabs { BrowserTab, css, open_tab }
 import ../album { Roll }
 import ../rules/captions
 import ./odd_roll { OddRoll, odd_photo }
-import ./tab_steps { open_photo, open_with_his_memory, photos_on }
+import ./tab_steps { open_photo, open_with_his_memory, photos_on, sledding_at }
 
 with test_tabs
 
@@ -109,4 +109,24 @@ test "a print that fits each memory but not both has neither blamed" with Roll =
   open_photo(tab, odd_photo(9))
   expect tab.texts(css(".reason.out"))
     == ["No one date in this print's range fits everything you remember."]
+}
+
+// How many times wider the picture is than its frame.
+fn magnification(tab: BrowserTab) -> Text {
+  (tab.bounding_box(css(".stage .scene")).width / tab.bounding_box(css(".stage")).width).to_fixed(1)
+}
+
+test "the zoom lasts through a stack, and no further" {
+  set_time_limit(120s)
+  tab = open_with_his_memory()
+  open_photo(tab, sledding_at("17:05:25"))
+  tab.click("Zoom in")
+  tab.click(css("#frame-{sledding_at("17:05:27").id}"))
+  expect magnification(tab) == "2.0"
+  tab.click(css("#frame-{sledding_at("17:24:32").id}"))
+  expect magnification(tab) == "1.0"
+  tab.click("Zoom in")
+  expect magnification(tab) == "2.0"
+  tab.click("What came after")
+  expect tab.has_text(css(".taken"), "24 Dec 2016") and magnification(tab) == "1.0"
 }
