@@ -130,3 +130,30 @@ test "the zoom lasts through a stack, and no further" {
   tab.click("What came after")
   expect tab.has_text(css(".taken"), "24 Dec 2016") and magnification(tab) == "1.0"
 }
+
+type Way = filmstrip | arrow_key | neighbor | reopening
+
+test "however another photo is reached, it's whole unless it's in the stack that's open"
+    with Roll = OddRoll {} {
+  set_time_limit(120s)
+  (tab, way) = (open_tab("/"), each(Way.all))
+
+  // Photos 1 to 4 are a burst, and 5 and 6 are the rest of their occasion.
+  for from in 1..=5 {
+    open_photo(tab, odd_photo(1))
+    for button in [css("#frame-{from}"), "Zoom in"] { tab.click(button) }
+    match way {
+      :filmstrip => tab.click(css("#frame-{from + 1}"))
+      :arrow_key => tab.press_in("Collect", "right")
+      :neighbor => tab.click("What came after")
+      :reopening => {
+        tab.click("Close")
+        open_photo(tab, odd_photo(1))
+      }
+    }
+
+    stays_in_stack = from < 4 and way is :filmstrip | :arrow_key
+    expect magnification(tab) == if stays_in_stack { "2.0" } else { "1.0" }
+    tab.click("Close")
+  }
+}
