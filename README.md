@@ -70,6 +70,7 @@ Every proof stops at the edge of site/src/rules. What the page passes to the rul
 - Prints are listed at the middle of their range. They show a season only if their whole range is in it.
 - A stack that's partly hidden still shows its full size, with its first frame that fits on top.
 - A stack's heart is lit when any of its frames is collected, even a hidden one, and says how many. Unlit, it collects the top photo. Lit, it puts back all the collected frames. The viewer's filmstrip marks them.
+- The viewer keeps its zoom between the frames of one stack, until it's closed, and shows any other photo whole.
 - A turning point shows one photo, and its heart is for that photo alone.
 - A collected photo stays when a memory rules it out.
 - "Start over", "Search by this memory" and putting photos back can be undone for ten seconds. Undo keeps whatever was said or collected since, and two fresh starts in that time are undone together. Nothing else has an Undo, including removing a name and forgetting one memory.

@@ -124,3 +124,8 @@ pub fn Library.position_of(self, photo_id: Int) -> Size? {
 
   @occasions.find_where(occasion => occasion.photos.any(photo => photo.id == photo_id))
 }
+
+pub fn Library.are_in_one_stack(self, this: Photo, that: Photo) -> Bool {
+  position = @position_of(this.id) else return false
+  @occasions[position].stacks.any(stack => stack.has(this) and stack.has(that))
+}

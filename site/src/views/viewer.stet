@@ -1,6 +1,6 @@
 // One photo up close, with the whole of its occasion and the occasions on either side.
 import icons { Icon }
-import extra/zoomable { Zoomable }
+import extra/zoomable { Zoom, Zoomable }
 import widgets/dialog { Dialog }
 import ../album
 import ../notes
@@ -18,8 +18,14 @@ import ./landmarks { Sides }
 import ./naming { NameButton }
 
 var opened: Photo? = none
+var zoom = Zoom()
 
-pub fn open(photo: Photo) { @opened = photo }
+// The frames of a stack are nearly alike, so they share a zoom, to compare one detail in them all.
+pub fn open(photo: Photo) {
+  is_same_stack = @opened is some(shown) and album.library.are_in_one_stack(shown, photo)
+  if not is_same_stack { @zoom = Zoom() }
+  @opened = photo
+}
 
 // The picture has its own arrow keys. These are for when the focus is elsewhere in the dialog.
 fn step_by_key(key: Str, occasion: Occasion, current: Int) {
@@ -43,6 +49,7 @@ pub view Viewer() {
     <div class="stage">
       <Zoomable
         label={captions.photo_label(photo)}
+        zoom={edit @zoom}
         index={index}
         count={occasion.photos.size}
         on.swipe={open(occasion.photos[value])}
