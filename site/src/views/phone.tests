@@ -1,4 +1,4 @@
-import test_tabs { css, open_tab }
+import test_tabs { BrowserTab, css, open_tab }
 import ./tab_steps { his_photos, is_in_window }
 
 test "on a phone the questions are in a sheet, and nothing runs off the side" with test_tabs {
@@ -29,4 +29,26 @@ test "asking why nothing fits shows why" with test_tabs {
   expect not is_in_window(tab, css(".contradiction"), 740)
   for button in ["What do you remember?", "See why nothing fits"] { tab.click(button) }
   expect is_in_window(tab, css(".contradiction"), 740)
+}
+
+fn bottom_of(tab: BrowserTab, target: Str) -> F64 {
+  box = tab.bounding_box(target)
+  box.y + box.height
+}
+
+// Nothing shows of a question that's scrolled past the end of its box.
+fn are_questions_above_button(tab: BrowserTab) -> Bool {
+  last_question = bottom_of(tab, css(".answers section:last-of-type"))
+  min(last_question, bottom_of(tab, css(".answers"))) <= tab.bounding_box(css(".done")).y
+}
+
+test "the sheet's button doesn't cover the last question" with test_tabs {
+  set_time_limit(120s)
+  tab = open_tab("/")
+  for button in ["Search by this memory", "Name the occasion of 18 Dec 2016"] { tab.click(button) }
+  tab.type("What does the family call it?", "the sledding")
+  tab.click("Save landmark")
+  tab.resize(390, 800)
+  tab.click("What do you remember?")
+  expect is_in_window(tab, "Show 264 photos", 800) and are_questions_above_button(tab)
 }
