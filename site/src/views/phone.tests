@@ -1,5 +1,9 @@
-import test_tabs { BrowserTab, css, open_tab }
-import ./tab_steps { his_photos, is_in_window }
+import json
+import test_tabs { BrowserTab, css, open_tab, role }
+import ../album { Roll }
+import ../rules/notebook { Notebook }
+import ./odd_roll { OddRoll }
+import ./tab_steps { his_photos, is_in_window, open_with_saved }
 
 test "on a phone the questions are in a sheet, and nothing runs off the side" with test_tabs {
   set_time_limit(120s)
@@ -51,4 +55,29 @@ test "the sheet's button doesn't cover the last question" with test_tabs {
   tab.resize(390, 800)
   tab.click("What do you remember?")
   expect is_in_window(tab, "Show 264 photos", 800) and are_questions_above_button(tab)
+}
+
+test "on any phone, with any landmarks, the questions scroll to their end above the button"
+    with test_tabs, Roll = OddRoll {} {
+  set_time_limit(120s)
+  var notebook = Notebook()
+  for id in [1, 7, 9, 10, 11, 12][..each(0, 3, 6)] { notebook.name(id, "landmark {id}") }
+  tab = open_with_saved(json.encode(notebook))
+  for (width, height) in [(390, 800), (320, 568), (740, 360)] {
+    tab.resize(width, height)
+    tab.click("What do you remember?")
+    expect is_in_window(tab, css(".done"), height) and are_questions_above_button(tab)
+
+    tab.scroll_by(css(".answers .seasons"), 0.0, 5000.0)
+    expect is_in_window(tab, css(".done"), height) and are_questions_above_button(tab)
+    expect bottom_of(tab, css(".answers input")) <= bottom_of(tab, css(".answers"))
+    expect not tab.overflows_horizontally(css(".answers"))
+    tab.click(css(".done"))
+  }
+
+  // The list of places opens over the edge of the box that scrolls.
+  tab.click("What do you remember?")
+  tab.type("Places", "farm")
+  tab.click(role(:option, "Rose's farm"))
+  expect tab.texts(css(".done")) == ["Show 1 photo"]
 }
