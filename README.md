@@ -76,6 +76,7 @@ Every proof stops at the edge of site/src/rules. What the page passes to the rul
 - "Start over", "Search by this memory" and putting photos back can be undone for ten seconds. Undo keeps whatever was said or collected since, and two fresh starts in that time are undone together. Nothing else has an Undo, including removing a name and forgetting one memory.
 - "Back to Dad's first memory" is offered whenever another hunt, or none, is showing. It starts that hunt unfound, and changes no memory, landmark or heart.
 - "Search by this memory" goes once just its clues are remembered. With any memory besides, it's a quiet link by the hint.
+- On a phone the questions are in a sheet, and scroll above a strip that holds its button.
 - What's saved refers to photos by id, so the made-up library has to stay the same. A test pins it.
 - A browser that's killed can lose its last minute of changes, and of two tabs that save in the same instant, one can lose its change.
 - If a saved notebook can't be read, the page says so and starts a new one. The old text stays in the browser's storage, under "notebook.unread".

@@ -16,8 +16,9 @@ pub view PhoneQuestions() {
       aria-label="What you remember"
       on.close={browsing.set_sheet_open(false)}
     >
-      <div class="answers">
-        <Recall/>
+      // A box that scrolls would otherwise get the focus in place of the first question.
+      <div class="answers"><Recall takes_focus={true}/></div>
+      <div class="strip">
         <button class="primary done" on.click={browsing.show_results()}>
           if results.likely.is_empty() {
             "See why nothing fits"

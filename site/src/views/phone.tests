@@ -55,6 +55,7 @@ test "the sheet's button doesn't cover the last question" with test_tabs {
   tab.resize(390, 800)
   tab.click("What do you remember?")
   expect is_in_window(tab, "Show 264 photos", 800) and are_questions_above_button(tab)
+  expect tab.is_focused("Winter")
 }
 
 test "on any phone, with any landmarks, the questions scroll to their end above the button"

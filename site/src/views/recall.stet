@@ -10,8 +10,8 @@ import ../rules/places { Place }
 import ../scene/scene { Portrait }
 import ./landmarks { Landmarks }
 
-pub view Recall() {
-  <section><h2>"What time of year?"</h2><Seasons/></section>
+pub view Recall(takes_focus: Bool = false) {
+  <section><h2>"What time of year?"</h2><Seasons takes_focus={takes_focus}/></section>
   <section><h2>"Before or after what?"</h2><Landmarks/></section>
   <section>
     <h2>"Who's in it?"</h2>
@@ -23,7 +23,7 @@ pub view Recall() {
   <section><h2>"Where might it be?"</h2><Places/></section>
 }
 
-view Seasons() {
+view Seasons(takes_focus: Bool) {
   live chosen: List<Season> = if notes.book.memory_of(:seasons) is some(:seasons(seasons)) {
     seasons
   } else {
@@ -41,6 +41,7 @@ view Seasons() {
         class="season-{season.name}"
         aria-pressed={@chosen.has(season)}
         data-tip={season.months}
+        autofocus={takes_focus and season == Season.all[0]}
         on.click={toggle(season)}
       >
         match season {
