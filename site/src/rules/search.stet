@@ -23,7 +23,11 @@ pub fn possible_dates(library: Library, memories: [Memory]) -> List<Span> {
   claim is_tidy(result)
 
   var dates: List<Span> = [library.span]
-  for memory in memories { dates = intersect(dates, memory.dates(library)) }
+  for memory in memories {
+    // Naming contradictions tries many sets of memories, most of which soon run out of dates.
+    if dates.is_empty() { break }
+    dates = intersect(dates, memory.dates(library))
+  }
 
   dates
 }
