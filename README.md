@@ -37,7 +37,7 @@ It's written in Stet, whose pages are experimental, and has been tried only in C
 **Contradictory memories are named when they leave no possible dates.** A person or a place leaves only the dates from its first photo to its last, so "with Biscuit" contradicts "before the dog arrived". The flat in August 2016 is a contradiction too, though the family still lived there. Contradictions are named, a sentence for each, until the memories left unnamed could all be right. No memory is in two of them, so one that shares a memory with a named one may not get a sentence. A way out says "another contradiction remains" whenever one would, named or not.
 
 - Proved: memories are named exactly when no date in the library fits them all, and those left unnamed can always all be right. Each contradiction's memories are the searcher's own and can't all be right, but without any one of them the rest could be. No memory is in two, and none is named while a photo fits.
-- Only tested: that the page shows them all, marks them on the timeline, names them in the viewer and brings them into view, and what it promises for letting one go.
+- Only tested: that the naming comes to an end, that the page shows them all, marks them on the timeline, names them in the viewer and brings them into view, and what it promises for letting one go.
 
 **Whatever is offered as before or after lies wholly on that side.** "What came before" is the latest dated occasion that ends before the opened one's range starts, and "What came after" is the earliest that starts after its range ends. Prints are never offered. If there's none, that button is left out.
 
@@ -56,7 +56,7 @@ It's written in Stet, whose pages are experimental, and has been tried only in C
 - Checked at run time: a saved notebook that has two memories on one topic isn't used.
 - Only tested: which change each button makes, when Undo is offered and for what, what counts as one topic, which names are refused, and saving.
 
-It's also proved that a hunt that the page makes up is for the photo that was picked, and has clues that never rule it out, and that a question is never about an occasion that was skipped or answered, and has likely photos on both sides. That a question is found at all is only tested, as are Dad's first hunt, judging a guess and the turning points.
+It's also proved that a hunt that the page makes up is for the photo that was picked, and has clues that never rule it out, and that a question is never about an occasion that was skipped or answered, and has likely photos on both sides. That a question is found at all is only tested, as are Dad's first hunt and the way back to it, judging a guess, the turning points, a stack's heart and which photos share a zoom.
 
 Every proof stops at the edge of site/src/rules. What the page passes to the rules, and all that it draws and counts, is only tested. A rule's `require`, such as that a photo to be judged is in the library, is checked at run time wherever it isn't proved. The look of the scenes was checked by eye.
 
