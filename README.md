@@ -3,7 +3,8 @@
 All a father remembers is that the picture was taken in winter, after the move and before the dog arrived. This page searches his family's 5,763 made-up photos by memories like those. It runs in the browser, with no server.
 
 - **Say what you half remember:** seasons, before, around or after a landmark, who is or isn't in the picture, and places. The timeline has a lane for the dates that each memory leaves.
-- **Name any occasion** to make it a landmark. *Turning points* suggests some, and *Jog my memory* asks "before or after this?" until few photos are left.
+- **Say what's in the picture:** a thing such as a snowman, how many are in it, and whether it's indoors. Each choice shows how many photos it would leave.
+- **Name any occasion** to make it a landmark. *Turning points* suggests some, and *Jog my memory* asks what's in the picture, and then "before or after this?" until few photos are left.
 - **Open a photo** to see why it fits, its whole occasion with the bursts unfolded, and what came before and after.
 - **Press a heart** to collect a likely picture. Memories, landmarks and the collection are kept in the browser.
 - **Chase Dad's memory.** The hazy picture at the top is in the library. Find it, and he'll think of another.
@@ -39,6 +40,14 @@ It's written in Stet, whose pages are experimental, and has been tried only in C
 - Proved: memories are named exactly when no date in the library fits them all, and those left unnamed can always all be right. Each contradiction's memories are the searcher's own and can't all be right, but without any one of them the rest could be. No memory is in two, and none is named while a photo fits.
 - Only tested: that the naming comes to an end, that the page shows them all, marks them on the timeline, names them in the viewer and brings them into view, and what it promises for letting one go.
 
+**A true answer about what's in a photo never rules it out.** Each of the three questions' answers is one memory. A thing goes by the photo itself, and not by its occasion's title, and "nothing special" is a plain snapshot. Biscuit counts toward how many are in it. The flat and the house are indoors. Any one of several things or numbers will do, while indoors and outdoors replace each other. Pressing a choice again takes it back.
+
+**Things say something about the date.** A thing leaves the dates from its first photo to its last, and of those only the seasons that one of its photos could be from. A print counts for every season that its range touches. So "with a snowman" contradicts "in summer". Several things leave whatever any one of them leaves, and nothing in between. Nothing special, how many, and indoors or outdoors each leave every date, so they're never named in a contradiction.
+
+**A choice's count is exactly what choosing it alone would leave,** with the other memories as they are. Every photo that fits those counts under just one choice of a question, so the counts of the chosen ones add up to the headline. A choice with 0 is dimmed, but keeps its place and can still be pressed.
+
+**No answer that "Jog my memory" offers leaves no photos.** It asks about things, how many, and indoors or outdoors, in that order, and then "before or after this?". It offers only the choices that leave photos, with their counts, and one press answers. It skips a question that's been answered, that's been passed since it was opened, or where fewer than two choices leave photos.
+
 **Whatever is offered as before or after lies wholly on that side.** "What came before" is the latest dated occasion that ends before the opened one's range starts, and "What came after" is the earliest that starts after its range ends. Prints are never offered. If there's none, that button is left out.
 
 - Proved: what's offered is one of the library's dated occasions, with every photo on that side. No other such occasion is nearer, and one is offered whenever there is one.
@@ -65,6 +74,8 @@ Every proof stops at the edge of site/src/rules. What the page passes to the rul
 - Winter is December to February, and each other season has the next three months.
 - "Before" and "after" leave out the occasion itself, and "around" reaches 60 days each way. That's to the second, so it can rule out a photo from the sixtieth day. A landmark of prints keeps whatever could be on that side of it, including its own prints.
 - Any one of the chosen seasons or places will do, but every person has to fit.
+- Things and numbers are read out in the order offered, as in "with a sled or nothing special" and "with 4 or 5+ in it". A count always has the word "photos" or "photo".
+- The three questions about the picture come after "Who's in it?", and the side panel scrolls to the rest. At 1400 by 900, a first visit has a row of things in sight.
 - A first visit has "the move" and "the dog arrived" already named. Removing a name keeps any memory of that occasion, which then goes by its date.
 - A name has up to 40 characters. It can't be blank, or differ from another only in case, repeated spaces or invisible characters.
 - Prints are listed at the middle of their range. They show a season only if their whole range is in it.
@@ -76,7 +87,7 @@ Every proof stops at the edge of site/src/rules. What the page passes to the rul
 - "Start over", "Search by this memory" and putting photos back can be undone for ten seconds. Undo keeps whatever was said or collected since, and two fresh starts in that time are undone together. Nothing else has an Undo, including removing a name and forgetting one memory.
 - "Back to Dad's first memory" is offered whenever another hunt, or none, is showing. It starts that hunt unfound, and changes no memory, landmark or heart.
 - "Search by this memory" goes once just its clues are remembered. With any memory besides, it's a quiet link by the hint.
-- On a phone the questions are in a sheet, and scroll above a strip that holds its button.
+- On a phone the questions are in a sheet, and scroll above a strip that holds its button. A message such as Undo stays clear of that button, and of "What do you remember?".
 - What's saved refers to photos by id, so the made-up library has to stay the same. A test pins it.
 - A browser that's killed can lose its last minute of changes, and of two tabs that save in the same instant, one can lose its change.
 - If a saved notebook can't be read, the page says so and starts a new one. The old text stays in the browser's storage, under "notebook.unread".
