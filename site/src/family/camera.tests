@@ -33,3 +33,7 @@ test "the stacks are the camera's bursts, whose frames share a scene" {
   expect stacks.all(stack => stack.all(photo => photo.seed == stack[0].seed))
   expect stacks.size == Set.of(all_photos().map(photo => photo.seed)).size
 }
+
+test "somebody is in every photo, so each counts under one of 1 to 5+" {
+  expect all_photos().all(photo => not photo.people.is_empty())
+}

@@ -2,8 +2,8 @@
 import json { Json }
 import ./calendar { Season, season_of }
 import ./library { Library, Occasion }
-import ./photos { Person, Photo, extent }
-import ./places { Place }
+import ./photos { Headcount, Person, Photo, extent }
+import ./places { Place, Setting }
 import ./spans { Instant, Span, covers, is_tidy }
 
 pub const days_around = 60
@@ -14,17 +14,19 @@ pub table Side | label: Str {
   after        | "After"
 }
 
-// Where a memory lists several seasons or places, any one of them will do.
+// Where a memory lists several answers, any one of them will do.
 pub type Memory =
   | seasons(List<Season>)
   | landmark(occasion: Int, side: Side)
   | person(who: Person, is_there: Bool)
   | places(List<Place>)
+  | headcounts(List<Headcount>)
+  | setting(Setting)
 
 Memory is Json
 
 // What a memory is about, without what it says.
-pub type Topic = seasons | landmark(occasion: Int) | person(Person) | places
+pub type Topic = seasons | landmark(occasion: Int) | person(Person) | places | headcounts | setting
 
 pub fn Memory.topic(self) -> Topic {
   match self {
@@ -32,6 +34,8 @@ pub fn Memory.topic(self) -> Topic {
     :landmark(occasion, _) => :landmark(occasion)
     :person(who, _) => :person(who)
     :places(_) => :places
+    :headcounts(_) => :headcounts
+    :setting(_) => :setting
   }
 }
 
@@ -41,6 +45,8 @@ pub fn Memory.suits(self, photo: Photo) -> Bool {
     :seasons(_) | :landmark(_, _) => true
     :person(who, is_there) => photo.people.has(who) == is_there
     :places(places) => places.has(photo.place)
+    :headcounts(headcounts) => photo.headcount() is some(headcount) and headcounts.has(headcount)
+    :setting(setting) => photo.place.setting() == setting
   }
 }
 
@@ -62,7 +68,7 @@ pub spec fn Memory.allows(self, library: Library, t: Instant) -> Bool {
       occasion = library.occasion(id) else return true
       is_on_side(t, side, occasion)
     }
-    :person(_, _) | :places(_) => true
+    :person(_, _) | :places(_) | :headcounts(_) | :setting(_) => true
   }
 }
 
@@ -76,6 +82,7 @@ pub spec fn Memory.leaves(self, library: Library, t: Instant) -> Bool {
       goes_on = any photo in library.photos { @suits(photo) and t <= photo.taken.last }
       has_begun and goes_on
     }
+    :headcounts(_) | :setting(_) => library.span.has(t)
   }
 }
 
@@ -93,6 +100,7 @@ pub fn Memory.dates(self, library: Library) -> List<Span> {
       suited = library.photos.filter(photo => @suits(photo))
       if suited.is_empty() { [] } else { [extent(suited)] }
     }
+    :headcounts(_) | :setting(_) => [library.span]
   }
 }
 

@@ -33,6 +33,14 @@ pub table Subject | label: Str {
   wedding         | "Wedding flowers"
 }
 
+pub table Headcount | label: Str {
+  one | "1"
+  two | "2"
+  three | "3"
+  four | "4"
+  five_or_more | "5+"
+}
+
 // A camera knows the second when a photo was taken. A scanned print has only a range.
 pub data Photo {
   key id: Int,
@@ -45,6 +53,18 @@ pub data Photo {
 }
 
 pub fn Photo.is_print(self) -> Bool { @taken.first < @taken.last }
+
+// Biscuit counts. The family took no photo with nobody in it, so there's no headcount for one.
+pub fn Photo.headcount(self) -> Headcount? {
+  match @people.size {
+    0 => none
+    1 => :one
+    2 => :two
+    3 => :three
+    4 => :four
+    else => :five_or_more
+  }
+}
 
 // From the earliest that any of these could have been taken to the latest.
 pub fn extent(photos: [Photo]) -> Span {

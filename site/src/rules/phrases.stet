@@ -20,6 +20,10 @@ pub fn phrase(memory: Memory, notebook: Notebook, library: Library) -> Text {
     :person(who, true) => "with {who.label}"
     :person(who, false) => "without {who.label}"
     :places(places) => listed(places.map(place => Text(place.at)), conjunction: "or")
+    :headcounts(headcounts) => {
+      "with {listed(headcounts.map(headcount => Text(headcount.label)), conjunction: "or")} in it"
+    }
+    :setting(setting) => setting.name
   }
 }
 

@@ -16,6 +16,12 @@ pub table Place | label: Str          | at: Str                    | east: Int |
   mountains     | "High Tarn"         | "at High Tarn"             | -140      | 260        | true
 }
 
+pub type Setting = indoors | outdoors
+
+pub fn Place.setting(self) -> Setting {
+  if self is :flat | :house { :indoors } else { :outdoors }
+}
+
 const nearby_kilometers = 10
 
 // No two places are between 5 and 13 km apart, so the limit can only be checked apart from the map.

@@ -59,3 +59,25 @@ test "hiding the middle of a burst doesn't split its stack" {
   stacks = Search(library, [:person(:maya, true)]).sift(library.occasions[0])
   expect stacks.map(stack => (stack.frames.size, ids(stack.kept))) == [(3, [1, 3])]
 }
+
+test "Biscuit counts toward how many are in it, and any one of the numbers will do" {
+  expect found([:headcounts([:two])]) == [4, 9]
+  expect found([:headcounts([:one]), :person(:biscuit, true)]) == [7, 8]
+  expect found([:headcounts([:one, :two])]).size == 12
+}
+
+test "five and more share a headcount, and a photo of nobody has none" {
+  crowds = List.filled_by(9, size => shot(1, "2015-07-01 10:00:00", :flat, Person.all[..size]))
+  expect crowds.map(photo => Text(photo.headcount()?.label else "none"))
+    == ["none", "1", "2", "3", "4", "5+", "5+", "5+", "5+"]
+}
+
+test "the flat and the house are indoors, and the garden isn't" {
+  expect found([:setting(:indoors)]) == [1, 2, 3, 4, 7, 8, 9]
+  expect found([:setting(:outdoors)]) == [5, 6, 10, 11, 12]
+}
+
+test "how many, and indoors or outdoors, leave every date" {
+  memory: Memory = each(Memory.headcounts([:two]), :headcounts([:four]), :setting(:indoors))
+  expect possible_dates(small_library(), [memory]) == [small_library().span]
+}

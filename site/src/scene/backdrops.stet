@@ -5,7 +5,7 @@ import ./look { Look }
 import ./nature { Ground, Hills, Pine, Sky, Tree }
 
 pub view Backdrop(place: Place, look: Look) {
-  if not is_indoors(place) { <Sky look={look}/> }
+  if place.setting() == :outdoors { <Sky look={look}/> }
   match place {
     :flat => <Room look={look} wall="#a9cfc8" floor="#8d6a52" sofa="#d9a13b"/>
     :house => <Room look={look} wall="#f3dfc0" floor="#c0915f" sofa="#5d7fa3"/>
@@ -32,8 +32,6 @@ pub view Backdrop(place: Place, look: Look) {
     :mountains => <Mountains look={look}/>
   }
 }
-
-pub fn is_indoors(place: Place) -> Bool { place is :flat | :house }
 
 view Meadow(look: Look, children: view()) {
   <Hills look={look}/>

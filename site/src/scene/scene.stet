@@ -10,7 +10,7 @@ import ./props { Prop }
 
 pub view Scene(photo: Photo) {
   look = Look.of(photo)
-  is_indoors = backdrops.is_indoors(photo.place)
+  is_indoors = photo.place.setting() == :indoors
   is_mirrored = look.roll(0, 0.0, 1.0) < 0.5
 
   <svg
