@@ -2,9 +2,10 @@
 import json { Json }
 import ./calendar { Season, season_of }
 import ./library { Library, Occasion }
-import ./photos { Headcount, Person, Photo, extent }
+import ./photos { Headcount, Person, Photo, Subject, extent }
 import ./places { Place, Setting }
 import ./spans { Instant, Span, covers, is_tidy }
+import ./things { could_be_seen, dates_of_any }
 
 pub const days_around = 60
 
@@ -20,13 +21,14 @@ pub type Memory =
   | landmark(occasion: Int, side: Side)
   | person(who: Person, is_there: Bool)
   | places(List<Place>)
+  | things(List<Subject>)
   | headcounts(List<Headcount>)
   | setting(Setting)
 
 Memory is Json
 
 // What a memory is about, without what it says.
-pub type Topic = seasons | landmark(occasion: Int) | person(Person) | places | headcounts | setting
+pub type Topic = seasons | landmark(occasion: Int) | person(Person) | places | things | headcounts | setting
 
 pub fn Memory.topic(self) -> Topic {
   match self {
@@ -34,6 +36,7 @@ pub fn Memory.topic(self) -> Topic {
     :landmark(occasion, _) => :landmark(occasion)
     :person(who, _) => :person(who)
     :places(_) => :places
+    :things(_) => :things
     :headcounts(_) => :headcounts
     :setting(_) => :setting
   }
@@ -45,6 +48,7 @@ pub fn Memory.suits(self, photo: Photo) -> Bool {
     :seasons(_) | :landmark(_, _) => true
     :person(who, is_there) => photo.people.has(who) == is_there
     :places(places) => places.has(photo.place)
+    :things(things) => things.has(photo.subject)
     :headcounts(headcounts) => photo.headcount() is some(headcount) and headcounts.has(headcount)
     :setting(setting) => photo.place.setting() == setting
   }
@@ -68,7 +72,7 @@ pub spec fn Memory.allows(self, library: Library, t: Instant) -> Bool {
       occasion = library.occasion(id) else return true
       is_on_side(t, side, occasion)
     }
-    :person(_, _) | :places(_) | :headcounts(_) | :setting(_) => true
+    :person(_, _) | :places(_) | :things(_) | :headcounts(_) | :setting(_) => true
   }
 }
 
@@ -82,6 +86,7 @@ pub spec fn Memory.leaves(self, library: Library, t: Instant) -> Bool {
       goes_on = any photo in library.photos { @suits(photo) and t <= photo.taken.last }
       has_begun and goes_on
     }
+    :things(things) => any thing in things { could_be_seen(thing, library, t) }
     :headcounts(_) | :setting(_) => library.span.has(t)
   }
 }
@@ -100,6 +105,7 @@ pub fn Memory.dates(self, library: Library) -> List<Span> {
       suited = library.photos.filter(photo => @suits(photo))
       if suited.is_empty() { [] } else { [extent(suited)] }
     }
+    :things(things) => dates_of_any(things, library)
     :headcounts(_) | :setting(_) => [library.span]
   }
 }

@@ -14,23 +14,23 @@ pub table Person | label: Str {
 }
 
 // What's in a picture besides its people. The later a row comes, the more it says about the day.
-pub table Subject | label: Str {
-  snapshot        | "Snapshot"
-  ball            | "Kickabout"
-  picnic          | "Picnic"
-  kite            | "Kite flying"
-  sandcastle      | "Sandcastles"
-  sled            | "Sledding"
-  snowman         | "Snowman"
-  tent            | "Camping"
-  pumpkins        | "Pumpkins"
-  fireworks       | "Fireworks"
-  cake            | "Birthday cake"
-  christmas       | "Christmas tree"
-  basket          | "Dog basket"
-  cradle          | "New baby"
-  boxes           | "Cardboard boxes"
-  wedding         | "Wedding flowers"
+pub table Subject | label: Str | thing: Str {
+  snapshot        | "Snapshot" | "nothing special"
+  ball            | "Kickabout" | "a ball"
+  picnic          | "Picnic" | "a picnic"
+  kite            | "Kite flying" | "a kite"
+  sandcastle      | "Sandcastles" | "a sandcastle"
+  sled            | "Sledding" | "a sled"
+  snowman         | "Snowman" | "a snowman"
+  tent            | "Camping" | "a tent"
+  pumpkins        | "Pumpkins" | "pumpkins"
+  fireworks       | "Fireworks" | "fireworks"
+  cake            | "Birthday cake" | "a birthday cake"
+  christmas       | "Christmas tree" | "a Christmas tree"
+  basket          | "Dog basket" | "a dog basket"
+  cradle          | "New baby" | "a new baby"
+  boxes           | "Cardboard boxes" | "cardboard boxes"
+  wedding         | "Wedding flowers" | "wedding flowers"
 }
 
 pub table Headcount | label: Str {

@@ -81,3 +81,14 @@ test "how many, and indoors or outdoors, leave every date" {
   memory: Memory = each(Memory.headcounts([:two]), :headcounts([:four]), :setting(:indoors))
   expect possible_dates(small_library(), [memory]) == [small_library().span]
 }
+
+test "a thing goes by the photo itself, and not by its occasion" {
+  library = Library([
+    Photo { ..shot(1, "2018-02-03 11:00:00"), subject: :snowman },
+    shot(2, "2018-02-03 11:10:00"),
+    Photo { ..shot(3, "2018-02-03 11:20:00"), subject: :snowman },
+  ])
+
+  expect ids(Search(library, [:things([:sled, :snowman])]).photos_in(library)) == [1, 3]
+  expect ids(Search(library, [:things([:snapshot])]).photos_in(library)) == [2]
+}

@@ -64,6 +64,28 @@ pub fn intersect(these: [Span], those: [Span]) -> List<Span> {
   shared
 }
 
+// The parts of `bounds` that any of the pieces covers. They may overlap, and be in any order.
+pub fn unite(bounds: Span, pieces: [Span]) -> List<Span> {
+  claim every t: Instant { covers(result, t) == (bounds.has(t) and covers(pieces, t)) }
+  claim is_tidy(result)
+
+  gaps(bounds, gaps(bounds, pieces))
+}
+
+fn gaps(bounds: Span, pieces: [Span]) -> List<Span> {
+  claim every t: Instant { covers(result, t) == (bounds.has(t) and not covers(pieces, t)) }
+  claim is_tidy(result)
+
+  var left: List<Span> = [bounds]
+  for piece in pieces {
+    earlier = bounds.between(bounds.first, piece.first - 1)
+    later = bounds.between(piece.last + 1, bounds.last)
+    left = intersect(left, earlier + later)
+  }
+
+  left
+}
+
 // Tidy dates that make up exactly one span are that span.
 pub proof fn whole_span_is_one_piece(dates: [Span], whole: Span) {
   require is_tidy(dates) and every t: Instant { covers(dates, t) == whole.has(t) }
