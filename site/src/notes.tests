@@ -110,3 +110,15 @@ test "however a saved notebook is unreadable, the page says so and keeps a copy"
   expect tab.has_text(css("body"), "couldn't be read")
   expect tab.stored(:local, "notebook.unread") == damaged
 }
+
+test "what was saved before the questions about the picture still loads" {
+  memories = `{"seasons":["winter"]},{"landmark":[2467,"after"]},{"landmark":[3317,"before"]},`
+    + `{"person":["maya",true]},{"places":["garden"]}`
+  rest = `"landmarks":[[2467,"the move"],[3317,"the dog arrived"]],"collection":[2986,2987]`
+  tab = open_with_saved(`{"memories":[` + memories + `],` + rest + `}`)
+  clues = `{"seasons":["summer"]},{"landmark":[2467,"before"]},{"person":["theo",true]}`
+  tab.store(:local, "hunt", `{"hunt":{"photo":2169,"clues":[` + clues + `],"is_found":false}}`)
+  tab.reload()
+  expect headline(tab) == "42 photos could be the one" and tab.is_visible("Collected (2)")
+  expect tab.is_visible("“It was in summer, before the move and with Theo.”")
+}
