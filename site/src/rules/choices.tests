@@ -1,0 +1,126 @@
+import ./calendar { Season }
+import ./clash
+import ./phrases { phrase }
+import ./photos { Person }
+import ./samples { Vagueness, at, ids, small_library }
+import ./spans { Instant, Span, covers }
+
+fn after_pressing(presses: [Choice]) -> List<Text> {
+  var notebook = Notebook()
+  for choice in presses { toggle(edit notebook, choice) }
+  notebook.memories.map(memory => phrase(memory, notebook, small_library()))
+}
+
+test "an answer reads in the order offered, whichever was pressed first" {
+  expect after_pressing([:thing(:snowman), :headcount(:three), :thing(:sled), :headcount(:two)])
+    == ["with a sled or a snowman", "with 2 or 3 in it"]
+  expect after_pressing([:thing(:snapshot)]) == ["with nothing special"]
+  expect after_pressing([:thing(:snapshot), :thing(:wedding), :thing(:ball)])
+    == ["with a ball, wedding flowers or nothing special"]
+  expect after_pressing([:headcount(:five_or_more), :headcount(:four)]) == ["with 4 or 5+ in it"]
+}
+
+test "indoors and outdoors replace each other" {
+  expect after_pressing([:setting(:indoors), :setting(:outdoors)]) == ["outdoors"]
+  expect after_pressing([:setting(:outdoors), :setting(:indoors)]) == ["indoors"]
+}
+
+test "pressing a choice again takes it back, and the last one takes the memory" (choice: Choice) {
+  expect after_pressing([choice, choice]).is_empty()
+  expect after_pressing([:thing(:sled), :thing(:tent), :thing(:sled)]) == ["with a tent"]
+}
+
+// A small world, in which photos often share a thing, and dates fall at the ends of seasons.
+table Toy | subject: Subject {
+  plain   | :snapshot
+  sled    | :sled
+  tent    | :tent
+}
+
+type Crowd = Int where 1 <= it <= 6
+data Shot { pause: Vagueness, vagueness: Vagueness, toy: Toy, crowd: Crowd, is_inside: Bool }
+type Shots = List<Shot> where 1 <= it.size <= 10
+
+fn library_of(shots: Shots) -> Library {
+  var roll = List<Photo>(), now = at("2016-02-29 23:59:59")
+  for i, shot in shots {
+    now += shot.pause.seconds
+    roll.push(Photo {
+      id: i,
+      taken: Span { first: now, last: now + shot.vagueness.seconds },
+      place: if shot.is_inside { :house } else { :garden },
+      people: Person.all[8 - shot.crowd..],
+      subject: shot.toy.subject,
+    })
+  }
+
+  Library(roll)
+}
+
+// The model: the ticket's words, worked out a day at a time. An empty list is no answer.
+data Said { seasons: List<Season>, toys: List<Toy>, crowds: List<Crowd>, is_inside: Bool? }
+
+fn each_day(span: Span) -> List<Instant> {
+  List.filled_by((span.last - span.first) / 86_400 + 1, i => Instant(span.first + i * 86_400))
+}
+
+fn seasons_of(photo: Photo) -> List<Season> { each_day(photo.taken).map(calendar.season_of) }
+
+fn Said.leaves(self, library: Library) -> List<Photo> {
+  library.photos.filter(photo => {
+    (@seasons.is_empty() or seasons_of(photo).any(season => @seasons.has(season)))
+      and (@toys.is_empty() or @toys.any(toy => toy.subject == photo.subject))
+      and (@crowds.is_empty() or @crowds.any(crowd => min(crowd, 5) == min(photo.people.size, 5)))
+      and (@is_inside is none or @is_inside == (photo.place == :house))
+  })
+}
+
+fn Said.memories(self) -> List<Memory> {
+  var presses = @toys.map(toy => Choice.thing(toy.subject))
+  presses += @crowds.map(crowd => Choice.headcount(Headcount.all[min(crowd, 5) - 1]))
+  if @is_inside is some(is_in) {
+    presses.push(:setting(if is_in { :indoors } else { :outdoors }))
+  }
+
+  var notebook = Notebook()
+  if not @seasons.is_empty() { notebook.remember(:seasons(@seasons)) }
+  for choice in Set.of(presses) { toggle(edit notebook, choice) }
+  notebook.memories
+}
+
+test "the photos left and every count agree with the model" (shots: Shots, said: Said) {
+  (library, memories) = (library_of(shots), said.memories())
+  left = said.leaves(library)
+  expect ids(Search(library, memories).photos_in(library)) == ids(left)
+  if not left.is_empty() { expect clash.find_all(library, memories).is_empty() }
+
+  things = Question.things.offers(memories, library)
+  for toy in Toy.all {
+    count = Said { ..said, toys: [toy] }.leaves(library).size
+    expect things.has(Offer { choice: :thing(toy.subject), count })
+  }
+
+  expect things.sum(offer => offer.count) == Said { ..said, toys: [] }.leaves(library).size
+  expect Question.headcounts.offers(memories, library).map(offer => offer.count)
+    == [1, 2, 3, 4, 5].map(crowd => Said { ..said, crowds: [crowd] }.leaves(library).size)
+  expect Question.setting.offers(memories, library).map(offer => offer.count)
+    == [true, false].map(is_inside => Said { ..said, is_inside }.leaves(library).size)
+}
+
+test "the dates that things leave agree with the model" (shots: Shots, toys: List<Toy>) {
+  library = library_of(shots)
+  var expected = Set<Instant>()
+  for toy in Set.of(toys) {
+    days = library.photos.filter(it => it.subject == toy.subject).flat_map(it => each_day(it.taken))
+    (first, last) = (days.min() else 0, days.max() else 0)
+    seasons = Set.of(days.map(calendar.season_of))
+    for t in each_day(library.span) {
+      if toy == :plain or (first <= t <= last and seasons.has(calendar.season_of(t))) {
+        expected.add(t)
+      }
+    }
+  }
+
+  dates = Memory.things(toys.map(toy => toy.subject)).dates(library)
+  for t in each_day(library.span) { expect covers(dates, t) == expected.has(t) }
+}
