@@ -28,7 +28,14 @@ pub type Memory =
 Memory is Json
 
 // What a memory is about, without what it says.
-pub type Topic = seasons | landmark(occasion: Int) | person(Person) | places | things | headcounts | setting
+pub type Topic =
+  | seasons
+  | landmark(occasion: Int)
+  | person(Person)
+  | places
+  | things
+  | headcounts
+  | setting
 
 pub fn Memory.topic(self) -> Topic {
   match self {

@@ -14,31 +14,31 @@ pub table Person | label: Str {
 }
 
 // What's in a picture besides its people. The later a row comes, the more it says about the day.
-pub table Subject | label: Str | thing: Str {
-  snapshot        | "Snapshot" | "nothing special"
-  ball            | "Kickabout" | "a ball"
-  picnic          | "Picnic" | "a picnic"
-  kite            | "Kite flying" | "a kite"
-  sandcastle      | "Sandcastles" | "a sandcastle"
-  sled            | "Sledding" | "a sled"
-  snowman         | "Snowman" | "a snowman"
-  tent            | "Camping" | "a tent"
-  pumpkins        | "Pumpkins" | "pumpkins"
-  fireworks       | "Fireworks" | "fireworks"
-  cake            | "Birthday cake" | "a birthday cake"
-  christmas       | "Christmas tree" | "a Christmas tree"
-  basket          | "Dog basket" | "a dog basket"
-  cradle          | "New baby" | "a new baby"
+pub table Subject | label: Str        | thing: Str {
+  snapshot        | "Snapshot"        | "nothing special"
+  ball            | "Kickabout"       | "a ball"
+  picnic          | "Picnic"          | "a picnic"
+  kite            | "Kite flying"     | "a kite"
+  sandcastle      | "Sandcastles"     | "a sandcastle"
+  sled            | "Sledding"        | "a sled"
+  snowman         | "Snowman"         | "a snowman"
+  tent            | "Camping"         | "a tent"
+  pumpkins        | "Pumpkins"        | "pumpkins"
+  fireworks       | "Fireworks"       | "fireworks"
+  cake            | "Birthday cake"   | "a birthday cake"
+  christmas       | "Christmas tree"  | "a Christmas tree"
+  basket          | "Dog basket"      | "a dog basket"
+  cradle          | "New baby"        | "a new baby"
   boxes           | "Cardboard boxes" | "cardboard boxes"
   wedding         | "Wedding flowers" | "wedding flowers"
 }
 
 pub table Headcount | label: Str {
-  one | "1"
-  two | "2"
-  three | "3"
-  four | "4"
-  five_or_more | "5+"
+  one               | "1"
+  two               | "2"
+  three             | "3"
+  four              | "4"
+  five_or_more      | "5+"
 }
 
 // A camera knows the second when a photo was taken. A scanned print has only a range.

@@ -73,7 +73,10 @@ pub fn unite(bounds: Span, pieces: [Span]) -> List<Span> {
 }
 
 fn gaps(bounds: Span, pieces: [Span]) -> List<Span> {
-  claim every t: Instant { covers(result, t) == (bounds.has(t) and not covers(pieces, t)) }
+  claim every t: Instant {
+    covers(result, t) == (bounds.has(t) and not covers(pieces, t))
+  }
+
   claim is_tidy(result)
 
   var left: List<Span> = [bounds]
