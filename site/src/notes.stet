@@ -3,6 +3,7 @@ import storage
 import widgets/toasts
 import ./album
 import ./family/story
+import ./rules/choices { Choice }
 import ./rules/memories { Memory, Topic }
 import ./rules/notebook { Notebook }
 import ./rules/photos { Photo }
@@ -42,6 +43,8 @@ fn first_notebook() -> Notebook {
 pub fn remember(memory: Memory) { @store.change(it => it.remember(memory)) }
 
 pub fn forget(topic: Topic) { @store.change(it => it.forget(topic)) }
+
+pub fn toggle_choice(choice: Choice) { @store.change(it => choices.toggle(edit it, choice)) }
 
 // If the last fresh start can still be undone, the new Undo takes back both.
 pub action start_from(clues: List<Memory>) {

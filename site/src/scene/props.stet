@@ -25,7 +25,7 @@ pub view Prop(subject: Subject, look: Look, hue: F64) {
   </g>
 }
 
-view Ball(height: F64) {
+pub view Ball(height: F64) {
   <circle cx="-12" cy={-height} r="5" fill="#fff" stroke="#333" stroke-dasharray="2.6"/>
   <circle cx="-12" cy={-height} r="1.8" fill="#333"/>
 }
@@ -94,11 +94,15 @@ view Pumpkins() {
 view Fireworks(look: Look) {
   for i in 0..3 {
     (x, y) = (F64(i * -48) + look.roll(62 + i, -12.0, 12.0), look.roll(65 + i, -92.0, -76.0))
-    <g fill="none" stroke="hsl({look.roll(68 + i, 0.0, 360.0)} 95% 72%)">
-      <circle cx={x} cy={y} r="7" stroke-width="8" stroke-dasharray=".6 2.54"/>
-      <circle cx={x} cy={y} r="14" stroke-width="1.6" stroke-dasharray="1.2 5.08"/>
-    </g>
+    <Burst x={x} y={y} hue={look.roll(68 + i, 0.0, 360.0)}/>
   }
+}
+
+pub view Burst(x: F64, y: F64, hue: F64) {
+  <g fill="none" stroke="hsl({hue} 95% 72%)">
+    <circle cx={x} cy={y} r="7" stroke-width="8" stroke-dasharray=".6 2.54"/>
+    <circle cx={x} cy={y} r="14" stroke-width="1.6" stroke-dasharray="1.2 5.08"/>
+  </g>
 }
 
 view Balloons(hue: F64) {
@@ -109,7 +113,7 @@ view Balloons(hue: F64) {
   }
 }
 
-view Cake() {
+pub view Cake() {
   <path d="M-13 0v-18M13 0v-18" stroke="#6d4c35" stroke-width="2.4"/>
   <rect x="-18" y="-21" width="36" height="6" rx="1" fill="#fffaf0"/>
   <rect x="-10" y="-31" width="20" height="10" rx="2" fill="#e77f9c"/>

@@ -82,3 +82,14 @@ test "on any phone, with any landmarks, the questions scroll to their end above 
   tab.click(role(:option, "Rose's farm"))
   expect tab.texts(css(".done")) == ["Show 1 photo"]
 }
+
+test "the questions about the picture are in the sheet, and fit across it" with test_tabs {
+  set_time_limit(120s)
+  tab = open_tab("/")
+  tab.resize(320, 568)
+  for button in ["Search by this memory", "What do you remember?"] { tab.click(button) }
+  for answer in ["a snowman", "2 in it", "outdoors"] { tab.click(answer) }
+  expect not tab.overflows_horizontally(css(".answers"))
+  tab.click("Show 8 photos")
+  expect not tab.overflows_horizontally(css("html"))
+}

@@ -3,12 +3,15 @@ import icons { Icon }
 import text_search
 import unicode
 import widgets/combobox { MultiSelect, Option }
+import ../album
 import ../notes
 import ../rules/calendar { Season }
+import ../rules/choices { Question }
 import ../rules/photos { Person }
 import ../rules/places { Place }
 import ../scene/scene { Portrait }
 import ./landmarks { Landmarks }
+import ./offers { Offers }
 
 pub view Recall(takes_focus: Bool = false) {
   <section><h2>"What time of year?"</h2><Seasons takes_focus={takes_focus}/></section>
@@ -20,6 +23,16 @@ pub view Recall(takes_focus: Bool = false) {
     </div>
     <small class="muted">"Press once for in the picture, twice for not in it."</small>
   </section>
+  for question in Question.all {
+    <section>
+      <h2>{question.title}</h2>
+      <Offers
+        question={question}
+        offers={question.offers(notes.remembered, album.library)}
+        on.choose={notes.toggle_choice(value)}
+      />
+    </section>
+  }
   <section><h2>"Where might it be?"</h2><Places/></section>
 }
 

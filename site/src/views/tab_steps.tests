@@ -13,6 +13,12 @@ pub fn open_with_his_memory() -> BrowserTab {
   tab
 }
 
+pub fn open_and_press(buttons: [Text]) -> BrowserTab {
+  tab = open_tab("/")
+  for button in buttons { tab.click(button) }
+  tab
+}
+
 pub fn open_with_saved(text: Str) -> BrowserTab {
   tab = open_blank_tab()
   tab.store(:local, "notebook", text)
