@@ -1,8 +1,24 @@
-// Choosing an occasion to ask "before or after this?" about.
+// Choosing what "Jog my memory" asks: what's in the picture, or "before or after this?".
+import ./choices { Offer, Question }
 import ./library { Library, Occasion }
+import ./memories { Memory }
 import ./notebook { Notebook }
 import ./photos { Photo }
 import ./spans { Instant }
+
+pub data Asked { question: Question, offers: List<Offer> }
+
+// The first question that's still open and could narrow the search, without its empty choices.
+pub fn about_picture(library: Library, memories: [Memory], passed: [Question]) -> Asked? {
+  for question in Question.all {
+    is_answered = memories.any(memory => memory.topic() == question.topic)
+    if is_answered or passed.has(question) { continue }
+    offers = question.offers(memories, library).filter(offer => offer.count > 0)
+    if offers.size >= 2 { return Asked { question, offers } }
+  }
+
+  none
+}
 
 // Either answer has to leave some of the likely photos. Of the occasions that split them fairly, a
 // named landmark is the easiest to answer about, and then one with a memorable subject.

@@ -1,4 +1,4 @@
-// A run of "before or after this?" questions.
+// A run of questions: what's in the picture, and then "before or after this?".
 import icons { Icon }
 import widgets/dialog { Dialog }
 import ../album
@@ -6,14 +6,29 @@ import ../browsing
 import ../notes
 import ../results
 import ../rules/captions
+import ../rules/choices { Choice, Question }
 import ../rules/library { Occasion }
 import ../rules/questions
 import ../scene/scene { Scene }
+import ./offers { Offers }
 import ./viewer
 
 pub view Jog(on.close) {
+  var passed: List<Question> = []
   var skipped: List<Int> = []
+  live about_picture = questions.about_picture(album.library, notes.remembered, @passed)
   live asked = questions.next(album.library, results.likely, notes.book, @skipped)
+
+  // The button that was pressed goes with its question, so the focus moves to the next question.
+  fn answer(choice: Choice) {
+    notes.remember(choice.alone())
+    Window.focus("jog-question")
+  }
+
+  fn pass(question: Question) {
+    @passed.push(question)
+    Window.focus("jog-question")
+  }
 
   fn show_results() {
     browsing.show_results()
@@ -26,8 +41,12 @@ pub view Jog(on.close) {
   }
 
   <Dialog class="jog" aria-label="Jog my memory" on.close={on.close()}>
-    if @asked is some(occasion) {
-      <h2>"Was it before or after this?"</h2>
+    if @about_picture is some(next) {
+      <Title text={next.question.title}/>
+      <Offers question={next.question} offers={next.offers} on.choose={answer(value)}/>
+      <button on.click={pass(next.question)}>"I can't say"</button>
+    } else if @asked is some(occasion) {
+      <Title text="Was it before or after this?"/>
       <Reminder occasion={occasion}/>
       <div class="answers">
         <button class="primary" on.click={notes.remember(:landmark(occasion.id(), :before))}>
@@ -40,13 +59,15 @@ pub view Jog(on.close) {
         <button on.click={look_through(occasion)}>"It was then!"</button>
       </div>
     } else {
-      <h2>"That's as far as questions go"</h2>
+      <Title text="That's as far as questions go"/>
     }
     <button class="link" on.click={show_results()}>
       "Show the {results.likely.size.with_noun("photo", "photos")} left"
     </button>
   </Dialog>
 }
+
+view Title(text: Str) { <h2 id="jog-question" tabindex="-1">{text}</h2> }
 
 view Reminder(occasion: Occasion) {
   <div class="fan">

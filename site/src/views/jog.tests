@@ -1,12 +1,17 @@
-import test_tabs { css, open_tab }
-import ./tab_steps { headline, open_with_his_memory }
+import test_tabs { BrowserTab, css, open_tab }
+import ./tab_steps { headline, open_and_press, open_with_his_memory }
 
 with test_tabs
+
+fn jog_to_before_or_after(tab: BrowserTab) {
+  tab.click("Jog my memory")
+  for _ in 0..3 { tab.click("I can't say") }
+}
 
 test "an answer becomes a memory, and a skipped question doesn't" {
   set_time_limit(120s)
   tab = open_tab("/")
-  tab.click("Jog my memory")
+  jog_to_before_or_after(tab)
   expect tab.texts(css(".jog h3")) == ["the move"]
   tab.click("I can't say")
   expect tab.texts(css(".jog h3")) == ["the dog arrived"]
@@ -21,8 +26,48 @@ test "an answer becomes a memory, and a skipped question doesn't" {
 
 test "recognizing the occasion opens it" {
   tab = open_with_his_memory()
-  tab.click("Jog my memory")
+  jog_to_before_or_after(tab)
   title = tab.texts(css(".jog h3"))
   tab.click("It was then!")
   expect tab.texts(css(".viewer h3")) == title and tab.count(css(".jog")) == 0
+}
+
+// The question, and then each choice's name and count.
+fn shown(tab: BrowserTab) -> Text {
+  tab.texts(css(".jog :is(h2, .name, .offer small)")).join("|")
+}
+
+fn answer(tab: BrowserTab, choice: Str) { tab.click(css(".jog [aria-label='{choice}']")) }
+
+test "what's in the picture is asked first, with only the choices that leave photos" {
+  tab = open_and_press(["Search by this memory", "Jog my memory"])
+  expect shown(tab)
+    == "What else can you see?|a sled|50 photos|a snowman|24 photos|fireworks|17 photos"
+      + "|a Christmas tree|25 photos|nothing special|148 photos"
+  for (choice, left, next) in [
+    ("nothing special", 148, "How many are in it?"),
+    ("1 in it", 36, "Indoors or outdoors?"),
+    ("outdoors", 27, "Was it before or after this?"),
+  ] {
+    answer(tab, choice)
+    expect tab.is_visible("Show the {left} photos left")
+    expect tab.texts(css(".jog h2")) == [Text(next)] and tab.is_focused(css(".jog h2"))
+  }
+
+  expect tab.texts(css(".phrase"))[3..] == ["with nothing special", "with 1 in it", "outdoors"]
+}
+
+test "a question with one possible answer is skipped, and a passed one is asked next time" {
+  tab = open_and_press(["Search by this memory", "Jog my memory"])
+  answer(tab, "a snowman")
+  tab.click("I can't say")
+  expect shown(tab) == "Was it before or after this?"
+  for button in ["Show the 24 photos left", "Jog my memory"] { tab.click(button) }
+  expect shown(tab) == "How many are in it?|1|7 photos|2|8 photos|3|2 photos|4|6 photos|5+|1 photo"
+}
+
+test "a question that was answered beside the page isn't asked again" {
+  tab = open_and_press(["Search by this memory", "1 in it", "2 in it", "Jog my memory"])
+  tab.click("I can't say")
+  expect tab.texts(css(".jog h2")) == ["Indoors or outdoors?"]
 }
