@@ -59,5 +59,6 @@ button:where(:not([class], [role])) { background: var(--card); box-shadow: 0 0 0
   .app > aside { position: static; height: auto; padding: 1rem; border-right: 0 }
   .app > aside > section { display: none }
   .app > main { padding: 1rem 1rem 4rem }
+  .toasts { --toasts-inset: auto 1rem 4.5rem auto }
   .tiles { grid-template-columns: repeat(auto-fill, minmax(6.5rem, 1fr)); gap: .6rem }
 }

@@ -93,3 +93,18 @@ test "the questions about the picture are in the sheet, and fit across it" with 
   tab.click("Show 8 photos")
   expect not tab.overflows_horizontally(css("html"))
 }
+
+test "an Undo message is clear of the button that opens the sheet, and of the sheet's own"
+    with test_tabs, Roll = OddRoll {} {
+  set_time_limit(120s)
+  tab = open_tab("/")
+  for button in ["Winter", "Start over"] { tab.click(button) }
+  for (width, height) in [(390, 800), (320, 568), (800, 360)] {
+    tab.resize(width, height)
+    for button in [css(".opener"), css(".done")] {
+      expect is_in_window(tab, "Undo", height)
+      expect bottom_of(tab, css(".toasts")) <= tab.bounding_box(button).y
+      tab.click(button)
+    }
+  }
+}
