@@ -1,8 +1,9 @@
 // The photos, grouped. Other files can only read a Library, so nothing can regroup one.
 import ./calendar
 import ./grouping { are_parted_by_gaps, has_no_gap, is_in_roll_order }
-import ./photos { Photo, extent }
-import ./spans { Instant, Span }
+import ./photos { Photo, Subject, extent }
+import ./spans { Instant, Span, covers }
+import ./things { could_be_seen }
 
 pub type Occasion { pub readonly photos: List<Photo>, pub readonly stacks: List<List<Photo>> }
   claim not @photos.is_empty() and has_no_gap(:occasion, @photos)
@@ -49,6 +50,8 @@ pub type Library {
   pub readonly photos: List<Photo>,
   pub readonly occasions: List<Occasion>,
   pub readonly span: Span,
+  // One press makes many searches, so each subject's dates are worked out just once.
+  thing_dates: List<List<Span>>,
 }
   // Every photo belongs to exactly one occasion: together they hold it as often as the library
   // does.
@@ -69,6 +72,7 @@ pub type Library {
   claim every i in 1..@occasions.size {
     @occasions[i - 1].span().middle() <= @occasions[i].span().middle()
   }
+  claim @thing_dates == Subject.all.map(thing => things.dates_of(thing, @photos))
 
 pub fn Library.new(photos: [Photo]) -> Library {
   require not photos.is_empty()
@@ -87,7 +91,14 @@ pub fn Library.new(photos: [Photo]) -> Library {
 
   occasions.sort_by(occasion => occasion.span().middle())
   prove is_permutation(occasions.map(occasion => occasion.photos), runs)
-  Library { photos, occasions, span: extent(photos) }
+  thing_dates = Subject.all.map(thing => things.dates_of(thing, photos))
+  Library { photos, occasions, span: extent(photos), thing_dates }
+}
+
+pub fn Library.dates_of(self, thing: Subject) -> [Span] {
+  claim every t: Instant { covers(result, t) == could_be_seen(thing, @photos, t) }
+
+  @thing_dates[Int(thing)]
 }
 
 pub fn Library.occasion(self, id: Int) -> read Occasion? {

@@ -5,7 +5,7 @@ import ./library { Library, Occasion }
 import ./photos { Headcount, Person, Photo, Subject, extent }
 import ./places { Place, Setting }
 import ./spans { Instant, Span, covers, is_tidy }
-import ./things { could_be_seen, dates_of_any }
+import ./things { could_be_seen }
 
 pub const days_around = 60
 
@@ -93,7 +93,11 @@ pub spec fn Memory.leaves(self, library: Library, t: Instant) -> Bool {
       goes_on = any photo in library.photos { @suits(photo) and t <= photo.taken.last }
       has_begun and goes_on
     }
-    :things(things) => any thing in things { could_be_seen(thing, library, t) }
+    :things(things) => {
+      library.span.has(t) and any thing in things {
+        thing == :snapshot or could_be_seen(thing, library.photos, t)
+      }
+    }
     :headcounts(_) | :setting(_) => library.span.has(t)
   }
 }
@@ -112,7 +116,8 @@ pub fn Memory.dates(self, library: Library) -> List<Span> {
       suited = library.photos.filter(photo => @suits(photo))
       if suited.is_empty() { [] } else { [extent(suited)] }
     }
-    :things(things) => dates_of_any(things, library)
+    :things(things) if things.has(:snapshot) => [library.span]
+    :things(things) => spans.unite(library.span, things.flat_map(thing => library.dates_of(thing)))
     :headcounts(_) | :setting(_) => [library.span]
   }
 }

@@ -1,42 +1,28 @@
 // What a thing in the picture, such as a snowman, says about the date.
 import ./calendar { Season, season_of }
-import ./library { Library }
 import ./photos { Photo, Subject, extent }
-import ./spans { Instant, Span, covers, is_tidy }
+import ./spans { Instant, Span, covers }
 
 spec fn could_be_from(photo: Photo, season: Season) -> Bool {
   any t: Instant { photo.taken.has(t) and season_of(t) == season }
 }
 
 // A thing is only seen from its first photo to its last, in a season that one of them could be
-// from. Nothing special can be seen at any time.
-pub spec fn could_be_seen(thing: Subject, library: Library, t: Instant) -> Bool {
-  if thing == :snapshot { return library.span.has(t) }
-  has_begun = any photo in library.photos { photo.subject == thing and photo.taken.first <= t }
-  goes_on = any photo in library.photos { photo.subject == thing and t <= photo.taken.last }
-  is_in_season = any photo in library.photos {
+// from.
+pub spec fn could_be_seen(thing: Subject, photos: [Photo], t: Instant) -> Bool {
+  has_begun = any photo in photos { photo.subject == thing and photo.taken.first <= t }
+  goes_on = any photo in photos { photo.subject == thing and t <= photo.taken.last }
+  is_in_season = any photo in photos {
     photo.subject == thing and could_be_from(photo, season_of(t))
   }
 
   has_begun and goes_on and is_in_season
 }
 
-// The dates that any one of the things leaves.
-pub fn dates_of_any(things: [Subject], library: Library) -> List<Span> {
-  claim every t: Instant {
-    covers(result, t) == (any thing in things { could_be_seen(thing, library, t) })
-  }
+pub fn dates_of(thing: Subject, photos: [Photo]) -> List<Span> {
+  claim every t: Instant { covers(result, t) == could_be_seen(thing, photos, t) }
 
-  claim is_tidy(result)
-
-  spans.unite(library.span, things.flat_map(thing => dates_of(thing, library)))
-}
-
-fn dates_of(thing: Subject, library: Library) -> List<Span> {
-  claim every t: Instant { covers(result, t) == could_be_seen(thing, library, t) }
-
-  if thing == :snapshot { return [library.span] }
-  showing = library.photos.filter(photo => photo.subject == thing)
+  showing = photos.filter(photo => photo.subject == thing)
   if showing.is_empty() { return [] }
   seasons = Season.all.filter(season => showing.any(photo => reaches(photo, season)))
   calendar.in_seasons(extent(showing), seasons)

@@ -1,3 +1,5 @@
+import ./library { Library }
+import ./memories { Memory }
 import ./samples { at, range, scan, shot }
 
 fn showing(subject: Subject, photo: Photo) -> Photo { Photo { ..photo, subject } }
@@ -14,7 +16,7 @@ fn toy_library() -> Library {
   ])
 }
 
-fn dates(things: [Subject]) -> List<Span> { dates_of_any(things, toy_library()) }
+fn dates(things: [Subject]) -> List<Span> { Memory.things(things).dates(toy_library()) }
 
 test "a thing leaves its seasons from its first photo to its last, even in a year with none" {
   expect dates([:snowman]) == [
