@@ -116,3 +116,16 @@ pub proof fn no_false_alarm(library: Library, memories: [Memory], photo: Photo) 
   require library.photos.has(photo) and Search(library, memories).keeps(photo)
   claim find_all(library, memories).is_empty()
 }
+
+pub proof fn dateless_answer_is_never_named(library: Library, memories: [Memory], answer: Memory) {
+  require (answer is :headcounts(_) | :setting(_))
+    or (answer is :things(things) and things.has(:snapshot))
+  claim every clash in find_all(library, memories) { not clash.has(answer) }
+
+  // The answer leaves every date, so it can't be what makes the others wrong.
+  prove every named: List<Memory> {
+    every t: Instant {
+      if is_possible(t, without(named, answer), library) { is_possible(t, named, library) }
+    }
+  }
+}

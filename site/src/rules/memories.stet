@@ -116,10 +116,23 @@ pub fn Memory.dates(self, library: Library) -> List<Span> {
       suited = library.photos.filter(photo => @suits(photo))
       if suited.is_empty() { [] } else { [extent(suited)] }
     }
-    :things(things) if things.has(:snapshot) => [library.span]
-    :things(things) => spans.unite(library.span, things.flat_map(thing => library.dates_of(thing)))
+    :things(things) => dates_of_any(things, library)
     :headcounts(_) | :setting(_) => [library.span]
   }
+}
+
+fn dates_of_any(things: [Subject], library: Library) -> List<Span> {
+  claim every t: Instant {
+    covers(result, t)
+      == (library.span.has(t) and any thing in things {
+        thing == :snapshot or could_be_seen(thing, library.photos, t)
+      })
+  }
+
+  if things.has(:snapshot) { return [library.span] }
+  var pieces = List<Span>()
+  for thing in things { pieces.extend(library.dates_of(thing)) }
+  spans.unite(library.span, pieces)
 }
 
 fn dates_on_side(bounds: Span, side: Side, occasion: Occasion) -> List<Span> {

@@ -2,7 +2,7 @@
 import ./calendar { Season, season_of }
 import ./library { Library, Occasion }
 import ./memories { Memory, is_on_side }
-import ./photos { Person, Photo }
+import ./photos { Headcount, Person, Photo, Subject }
 import ./places { Place }
 import ./spans { Instant, Span, covers, intersect, is_tidy }
 
@@ -118,8 +118,22 @@ pub proof fn vagueness_loses_nothing(search: Search, photo: Photo, range: Span) 
   claim if search.keeps(photo) { search.keeps(Photo { ..photo, taken: range }) }
 }
 
-// The next two say what one memory keeps without using `suits` or `allows`, which `could_be` relies
-// on.
+// Saying what's really in a photo never loses it, even if it's a print.
+pub proof fn true_answer_loses_nothing(
+  library: Library,
+  photo: Photo,
+  before: [Memory],
+  answer: Memory,
+  after: [Memory],
+) {
+  require library.photos.has(photo) and Search(library, before).keeps(photo)
+  require (answer is :things(_) | :headcounts(_) | :setting(_)) and answer.suits(photo)
+  require every memory in after { memory == answer or before.has(memory) }
+  claim Search(library, after).keeps(photo)
+}
+
+// The next three say what one memory keeps without using `suits` or `allows`, which `could_be`
+// relies on.
 pub proof fn memories_mean_what_they_say(library: Library, photo: Photo) {
   require library.photos.has(photo)
   claim every who: Person {
@@ -138,6 +152,21 @@ pub proof fn memories_mean_what_they_say(library: Library, photo: Photo) {
     is_kept_by(:seasons(seasons), photo, library)
       == (any t: Instant { photo.taken.has(t) and seasons.has(season_of(t)) })
   }
+}
+
+pub proof fn answers_about_the_picture_mean_what_they_say(library: Library, photo: Photo) {
+  require library.photos.has(photo)
+  claim every things: List<Subject> {
+    is_kept_by(:things(things), photo, library) == things.has(photo.subject)
+  }
+
+  claim every headcounts: List<Headcount> {
+    is_kept_by(:headcounts(headcounts), photo, library)
+      == (any headcount in headcounts { Int(headcount) + 1 == min(photo.people.size, 5) })
+  }
+
+  claim is_kept_by(:setting(:indoors), photo, library) == (photo.place is :flat | :house)
+  claim is_kept_by(:setting(:outdoors), photo, library) != (photo.place is :flat | :house)
 }
 
 pub proof fn landmarks_mean_what_they_say(

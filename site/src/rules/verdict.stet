@@ -48,7 +48,7 @@ pub fn judge(photo: Photo, memories: [Memory], library: Library) -> Verdict {
   if search.keeps(photo) {
     parts = intersect([photo.taken], search.dates)
 
-    // A person or a place leaves the whole range of any photo that it suits.
+    // A person, a place or a thing leaves the whole range of any photo that it suits.
     prove every t: Instant {
       if photo.taken.has(t) {
         every memory in memories { memory.leaves(library, t) == memory.allows(library, t) }
