@@ -4,7 +4,7 @@ import ./memories { Memory, Topic }
 import ./notebook { Notebook }
 import ./photos { Headcount, Photo, Subject }
 import ./places { Setting }
-import ./search { Search }
+import ./search { Search, could_be }
 
 pub table Question | title: Str               | topic: Topic {
   things           | "What else can you see?" | :things
@@ -17,6 +17,10 @@ pub type Choice = thing(Subject) | headcount(Headcount) | setting(Setting)
 const things_offered: List<Subject> = Subject.all.filter(it => it != :snapshot) + [:snapshot]
 
 pub fn Question.choices(self) -> List<Choice> {
+  claim every choice: Choice {
+    result.count_of(choice) == Int(choice.alone().topic() == @topic)
+  }
+
   match self {
     :things => things_offered.map(thing => Choice.thing(thing))
     :headcounts => Headcount.all.map(headcount => Choice.headcount(headcount))
@@ -79,13 +83,38 @@ fn answer_after(pressed: Choice, memories: [Memory]) -> Memory? {
   }
 }
 
+pub fn apart_from(topic: Topic, memories: [Memory]) -> List<Memory> {
+  claim every memory: Memory {
+    result.has(memory) == (memories.has(memory) and memory.topic() != topic)
+  }
+
+  memories.filter(memory => memory.topic() != topic)
+}
+
+// How many photos fit the other memories and suit the answer. counts.stet ties it to the headline.
+pub spec fn count_with(answer: Memory, others: [Memory], library: Library) -> Int {
+  library.photos.count(photo => could_be(photo, others, library) and answer.suits(photo))
+}
+
 pub data Offer { key choice: Choice, count: Int }
 
 pub fn Question.offers(self, memories: [Memory], library: Library) -> List<Offer> {
-  others = memories.filter(memory => memory.topic() != @topic)
-  fitting = Search(library, others).photos_in(library)
-  @choices().map(choice => {
+  claim result.map(offer => offer.choice) == @choices()
+  claim every offer in result {
+    offer.count == count_with(offer.choice.alone(), apart_from(@topic, memories), library)
+  }
+
+  others = apart_from(@topic, memories)
+  search = Search(library, others)
+  fitting = search.photos_in(library)
+  var offers = List<Offer>()
+  for choice in @choices() {
     answer = choice.alone()
-    Offer { choice, count: fitting.count(photo => answer.suits(photo)) }
-  })
+    count = fitting.count(photo => answer.suits(photo))
+    prove count == library.photos.count(photo => search.keeps(photo) and answer.suits(photo))
+    prove count == count_with(answer, others, library)
+    offers.push(Offer { choice, count })
+  }
+
+  offers
 }
