@@ -41,10 +41,7 @@ pub proof fn photo_suits_just_one_choice(question: Question, photo: Photo) {
   claim question.choices().count(choice => choice.alone().suits(photo)) == 1
 
   only_true_choice_suits(question, photo)
-  if true_choice(question, photo) is some(right) {
-    prove question.choices().count_of(right) == 1
-    count_same(question.choices(), choice => choice.alone().suits(photo), choice => choice == right)
-  }
+  if true_choice(question, photo) is some(right) { prove question.choices().count_of(right) == 1 }
 }
 
 proof fn photo_suits_answer_by_one_choice(
@@ -60,15 +57,6 @@ proof fn photo_suits_answer_by_one_choice(
   only_true_choice_suits(question, photo)
   if true_choice(question, photo) is some(right) {
     prove right.is_chosen(notebook.memories) == answer.suits(photo)
-  }
-
-  if answer.suits(photo) {
-    photo_suits_just_one_choice(question, photo)
-    count_same(
-      question.choices(),
-      it => it.is_chosen(notebook.memories) and it.alone().suits(photo),
-      it => it.alone().suits(photo),
-    )
   }
 }
 
