@@ -42,11 +42,23 @@ It's written in Stet, whose pages are experimental, and has been tried only in C
 
 **A true answer about what's in a photo never rules it out.** Each of the three questions' answers is one memory. A thing goes by the photo itself, and not by its occasion's title, and "nothing special" is a plain snapshot. Biscuit counts toward how many are in it. The flat and the house are indoors. Any one of several things or numbers will do, while indoors and outdoors replace each other. Pressing a choice again takes it back.
 
+- Proved: which photos each answer keeps, and that adding a true one never loses a photo, even a print. A press turns its choice on or off, and changes no other question's answer, landmark or heart.
+- Only tested: what a press does to the same question's other choices, their order, and the words.
+
 **Things say something about the date.** A thing leaves the dates from its first photo to its last, and of those only the seasons that one of its photos could be from. A print counts for every season that its range touches. So "with a snowman" contradicts "in summer". Several things leave whatever any one of them leaves, and nothing in between. Nothing special, how many, and indoors or outdoors each leave every date, so they're never named in a contradiction.
+
+- Proved: each answer leaves exactly those dates, and one that leaves every date in that way is never named, even if it lists other things beside nothing special.
+- Only tested: that its lane is drawn over those dates.
 
 **A choice's count is exactly what choosing it alone would leave,** with the other memories as they are. Every photo that fits those counts under just one choice of a question, so the counts of the chosen ones add up to the headline. A choice with 0 is dimmed, but keeps its place and can still be pressed.
 
+- Proved: each count is the number of photos that fit the choice and the other memories, and the chosen choices' counts add up to the number that fit them all. Every photo suits just one thing and one of indoors and outdoors, and just one of 1 to 5+ if anybody is in it.
+- Only tested: that somebody is in each of the family's photos, and that the page shows each count by its choice.
+
 **No answer that "Jog my memory" offers leaves no photos.** It asks about things, how many, and indoors or outdoors, in that order, and then "before or after this?". It offers only the choices that leave photos, with their counts, and one press answers. It skips a question that's been answered, that's been passed since it was opened, or where fewer than two choices leave photos.
+
+- Proved: a question about the picture is only asked if it's neither answered nor passed. It has at least two choices, and each leaves as many photos as it says, which is never 0. "Before this" keeps the likely photos that are wholly before the occasion, and "After this" those wholly after, and there are some of each.
+- Only tested: the questions' order, that none is skipped and no choice left out without cause, and that ids are unique, which "Before this" and "After this" rely on.
 
 **Whatever is offered as before or after lies wholly on that side.** "What came before" is the latest dated occasion that ends before the opened one's range starts, and "What came after" is the earliest that starts after its range ends. Prints are never offered. If there's none, that button is left out.
 
@@ -67,7 +79,7 @@ It's written in Stet, whose pages are experimental, and has been tried only in C
 
 It's also proved that a hunt that the page makes up is for the photo that was picked, and has clues that never rule it out, and that a question is never about an occasion that was skipped or answered, and has likely photos on both sides. That a question is found at all is only tested, as are Dad's first hunt and the way back to it, judging a guess, the turning points, a stack's heart and which photos share a zoom.
 
-Every proof stops at the edge of site/src/rules. What the page passes to the rules, and all that it draws and counts, is only tested. A rule's `require`, such as that a photo to be judged is in the library, is checked at run time wherever it isn't proved. The look of the scenes was checked by eye.
+Every proof stops at the edge of site/src/rules. What the page passes to the rules, and all that it draws and counts, is only tested. A rule's `require`, such as that a photo to be judged is in the library, is checked at run time wherever it isn't proved. The look of the scenes and of the things' small pictures was checked by eye.
 
 ## Where the brief is silent
 
@@ -75,7 +87,8 @@ Every proof stops at the edge of site/src/rules. What the page passes to the rul
 - "Before" and "after" leave out the occasion itself, and "around" reaches 60 days each way. That's to the second, so it can rule out a photo from the sixtieth day. A landmark of prints keeps whatever could be on that side of it, including its own prints.
 - Any one of the chosen seasons or places will do, but every person has to fit.
 - Things and numbers are read out in the order offered, as in "with a sled or nothing special" and "with 4 or 5+ in it". A count always has the word "photos" or "photo".
-- The three questions about the picture come after "Who's in it?", and the side panel scrolls to the rest. At 1400 by 900, a first visit has a row of things in sight.
+- The three questions about the picture come after "Who's in it?", and before the places, so the side panel scrolls. At 1400 by 900, a first visit has a row of things in sight.
+- A photo has just one thing. "A new baby" is in the photos with balloons from the day that a child was born, and not in every photo of a child under one.
 - A first visit has "the move" and "the dog arrived" already named. Removing a name keeps any memory of that occasion, which then goes by its date.
 - A name has up to 40 characters. It can't be blank, or differ from another only in case, repeated spaces or invisible characters.
 - Prints are listed at the middle of their range. They show a season only if their whole range is in it.
@@ -101,4 +114,5 @@ The page uses Stet's look, icons, dialog, tabs, toasts, tooltips, MultiSelect an
 - extra/data_table, since the results are rows of pictures and not columns of fields.
 - extra/sortable, since the collection is in date order.
 - extra/panes, since the side panel needs only one width, and becomes a sheet on a phone.
+- MultiSelect for the things, since each choice has to stay in sight with its picture and its count.
 - menus and shortcuts, since every command has a button in sight, and the only extra keys are the viewer's arrows.
