@@ -8,4 +8,4 @@ p { margin: 0; font-size: 1rem; overflow-wrap: anywhere }
 ul { display: grid; gap: .5rem; margin: .3rem 0 0; padding: 0; list-style: none }
 ul + p { margin-top: .6rem }
 li { display: flex; flex-wrap: wrap; align-items: center; gap: .2rem .75rem }
-button { height: auto; white-space: normal; overflow-wrap: anywhere; text-align: left }
+button { max-width: 100%; height: auto; padding-block: .3rem; line-height: 1.25; white-space: normal; overflow-wrap: anywhere; text-align: left }

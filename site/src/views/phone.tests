@@ -2,6 +2,7 @@ import json
 import test_tabs { BrowserTab, css, open_tab, role }
 import ../album { Roll }
 import ../rules/notebook { Notebook }
+import ../rules/photos { Subject }
 import ./odd_roll { OddRoll }
 import ./tab_steps { his_photos, is_in_window, open_with_saved }
 
@@ -106,5 +107,16 @@ test "an Undo message is clear of the button that opens the sheet, and of the sh
       expect bottom_of(tab, css(".toasts")) <= tab.bounding_box(button).y
       tab.click(button)
     }
+  }
+}
+
+test "a way out that lists many things fits across the window" with test_tabs, Roll = OddRoll {} {
+  set_time_limit(120s)
+  var notebook = Notebook()
+  notebook.remember(:things(Subject.all[1..]))
+  tab = open_with_saved(json.encode(notebook))
+  for width in [320, 1400] {
+    tab.resize(width, 800)
+    expect tab.count(css(".dead-end button")) == 1 and not tab.overflows_horizontally(css("html"))
   }
 }
