@@ -2,7 +2,7 @@
 
 All a father remembers is that the picture was taken in winter, after the move and before the dog arrived. This page searches his family's 5,763 made-up photos by memories like those. It runs in the browser, with no server.
 
-- **Say what you half remember:** seasons, before, around or after a landmark, who is or isn't in the picture, and places. The timeline has a lane for the dates that each memory leaves.
+- **Say what you half remember:** seasons, before, around or after a landmark, who is or isn't in the picture, the time of day, and places. The timeline has a lane for the dates that each memory leaves.
 - **Say what's in the picture:** a thing such as a snowman, how many are in it, and whether it's indoors. Each choice shows how many photos it would leave.
 - **Name any occasion** to make it a landmark. *Turning points* suggests some, and *Jog my memory* asks what's in the picture, and then "before or after this?" until few photos are left.
 - **Open a photo** to see why it fits, its whole occasion with the bursts unfolded, and what came before and after.
@@ -50,6 +50,8 @@ It's written in Stet, whose pages are experimental, and has been tried only in C
 - Proved: each answer leaves exactly those dates, and one that leaves every date in that way is never named, even if it lists other things beside nothing special.
 - Only tested: that its lane is drawn over those dates.
 
+**Morning, afternoon and evening neither overlap nor leave a gap.** Morning is from 05:00:00 to 11:59:59, afternoon from 12:00:00 to 16:59:59, and evening from 17:00:00 to 04:59:59. A photo goes by the time that the viewer shows. The answer is one memory, any one of its times will do, and pressing one again takes it back. It leaves those hours of every day, and its lane is one unbroken band, since a day is too short to draw. "Jog my memory" doesn't ask it, and no hunt has it as a clue.
+
 **A choice's count is exactly what choosing it alone would leave,** with the other memories as they are. Every photo that fits those counts under just one choice of a question, so the counts of the chosen ones add up to the headline. A choice with 0 is dimmed, but keeps its place and can still be pressed.
 
 - Proved: each count is the number of photos that fit the choice and the other memories, and the chosen choices' counts add up to the number that fit them all. Every photo suits just one thing and one of indoors and outdoors, and just one of 1 to 5+ if anybody is in it.
@@ -87,8 +89,10 @@ Every proof stops at the edge of site/src/rules. What the page passes to the rul
 - "Before" and "after" leave out the occasion itself, and "around" reaches 60 days each way. That's to the second, so it can rule out a photo from the sixtieth day. A landmark of prints keeps whatever could be on that side of it, including its own prints.
 - Any one of the chosen seasons or places will do, but every person has to fit.
 - Things and numbers are read out in the order offered, as in "with a sled or nothing special" and "with 4 or 5+ in it". A count always has the word "photos" or "photo".
-- The three questions about the picture come after "Who's in it?", and before the places, so the side panel scrolls. At 1400 by 900, a first visit has a row of things in sight.
-- A photo has just one thing. "A new baby" is in the photos with balloons from the day that a child was born, and not in every photo of a child under one.
+- A print shows no time, so a time of day alone never rules it out, and the viewer says "This print fits if it's from 2014, in the morning." One moment still has to fit every memory, so a print isn't "in the morning" if the others leave it only an evening.
+- A time of day is named in a contradiction when the other memories leave only other hours, as when a thing was only ever photographed on one afternoon.
+- The three questions about the picture come after "Who's in it?", and then the time of day and the places, so the side panel scrolls. At 1400 by 900, a first visit has a row of things in sight.
+- A photo has just one thing. "New-baby balloons" are in photos from the day that a child was born, whose occasions are titled "New baby". A birthday's balloons go with its cake.
 - A first visit has "the move" and "the dog arrived" already named. Removing a name keeps any memory of that occasion, which then goes by its date.
 - A name has up to 40 characters. It can't be blank, or differ from another only in case, repeated spaces or invisible characters.
 - Prints are listed at the middle of their range. They show a season only if their whole range is in it.
