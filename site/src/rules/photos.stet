@@ -28,7 +28,7 @@ pub table Subject | label: Str        | thing: Str {
   cake            | "Birthday cake"   | "a birthday cake"
   christmas       | "Christmas tree"  | "a Christmas tree"
   basket          | "Dog basket"      | "a dog basket"
-  cradle          | "New baby"        | "a new baby"
+  cradle          | "New baby"        | "new-baby balloons"
   boxes           | "Cardboard boxes" | "cardboard boxes"
   wedding         | "Wedding flowers" | "wedding flowers"
 }

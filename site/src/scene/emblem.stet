@@ -1,6 +1,5 @@
 // A small picture of one thing, drawn as it is in the photos.
 import ../rules/photos { Subject }
-import ./figures { Baby }
 import ./look { Look }
 import ./props { Prop }
 
@@ -19,8 +18,7 @@ pub view Emblem(thing: Subject) {
     match thing {
       :snapshot => <BlankSnapshot/>
       :cake => <props.Cake/>
-      // A photo's baby is one of its people, and its ball and fireworks could be anywhere.
-      :cradle => <Baby person={:maya} hue={hue}/>
+      // A photo's ball and fireworks could be anywhere.
       :ball => <props.Ball height={0.0}/>
       :fireworks => <props.Burst x={-7.0} y={-3.0} hue={50.0}/><props.Burst
         x={12.0}
@@ -49,7 +47,7 @@ table closeup(thing: Subject) -> (Int, Int, Int) {
   :cake       => (0, -26, 32)
   :christmas  => (0, -34, 80)
   :basket     => (0, -7, 30)
-  :cradle     => (2, -14, 34)
+  :cradle     => (3, -63, 40)
   :boxes      => (0, -25, 58)
   :wedding    => (3, -46, 50)
 }

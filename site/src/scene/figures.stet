@@ -121,7 +121,7 @@ view WoolHat(hue: F64) {
   <path d="M-7 -3.4h14M0 -11v.1" stroke="#fff" stroke-width="2.6" stroke-linecap="round"/>
 }
 
-pub view Baby(person: Person, hue: F64) {
+view Baby(person: Person, hue: F64) {
   <circle cx="-2" cy="-19" r="4.4" fill={skin(person)}/>
   <path d="M-3 -20v.1M0 -20v.1" stroke="#33261f" stroke-linecap="round"/>
   <path d="M10 -16l3 -7h3" fill="none" stroke="#555" stroke-width="1.2"/>

@@ -1,7 +1,7 @@
 import test_tabs { BrowserTab, css, open_tab }
 import ../album { Roll }
 import ./odd_roll { OddRoll }
-import ./tab_steps { headline, is_in_window, open_and_press }
+import ./tab_steps { headline, is_in_window, open_and_press, open_with_saved }
 
 with test_tabs
 
@@ -17,7 +17,7 @@ test "the three questions offer their choices in order, and each thing has a pic
     == ["What else can you see?", "How many are in it?", "Indoors or outdoors?"]
   expect tab.texts(css(".offer:has(.emblem) .name")) == [
     "a ball", "a picnic", "a kite", "a sandcastle", "a sled", "a snowman", "a tent", "pumpkins",
-    "fireworks", "a birthday cake", "a Christmas tree", "a dog basket", "a new baby",
+    "fireworks", "a birthday cake", "a Christmas tree", "a dog basket", "new-baby balloons",
     "cardboard boxes", "wedding flowers", "nothing special",
   ]
 
@@ -116,6 +116,19 @@ test "a dimmed choice can be pressed, and too few people is no contradiction" {
     == ["Let go of “with 2 in it”", "leaves 1,192 photos"]
   for button in ["Start over", "Biscuit: not sure", "1 in it"] { tab.click(button) }
   expect headline(tab) == "85 photos could be the one"
+}
+
+test "new-baby balloons keep the photos that a new baby did, even in an older notebook" {
+  tab = if each(true, false) {
+    open_and_press(["new-baby balloons"])
+  } else {
+    open_with_saved(`{"memories":[{"things":["cradle"]}],"landmarks":[],"collection":[]}`)
+  }
+
+  expect tab.texts(css(".lane :is(.phrase, .left)")) == ["with new-baby balloons", "9 left"]
+  expect tab.texts(css(".occasion h3"))
+    == ["New baby at the Canal Street flat", "New baby at the Canal Street flat"]
+  expect tab.count(css(".offer[aria-pressed=true] .emblem [data-subject=cradle] ellipse")) == 3
 }
 
 test "outdoors replaces indoors, and can be taken back" {
