@@ -1,5 +1,6 @@
 import ./calendar { Season }
 import ./clash
+import ./day_parts { DayPart }
 import ./phrases { phrase }
 import ./photos { Person }
 import ./samples { Vagueness, at, ids, small_library }
@@ -38,13 +39,15 @@ table Toy | subject: Subject {
 }
 
 type Crowd = Int where 1 <= it <= 6
+type Hours = Int where 0 <= it <= 23
 data Shot { pause: Vagueness, vagueness: Vagueness, toy: Toy, crowd: Crowd, is_inside: Bool }
 type Shots = List<Shot> where 1 <= it.size <= 10
 
-fn library_of(shots: Shots) -> Library {
+// With a drift, each shot is that many hours later in the day than the last.
+fn library_of(shots: Shots, drift: Hours = 0) -> Library {
   var roll = List<Photo>(), now = at("2016-02-29 23:59:59")
   for i, shot in shots {
-    now += shot.pause.seconds
+    now += shot.pause.seconds + drift * 3600
     roll.push(Photo {
       id: i,
       taken: Span { first: now, last: now + shot.vagueness.seconds },
@@ -57,18 +60,38 @@ fn library_of(shots: Shots) -> Library {
   Library(roll)
 }
 
-// The model: the ticket's words, worked out a day at a time. An empty list is no answer.
-data Said { seasons: List<Season>, toys: List<Toy>, crowds: List<Crowd>, is_inside: Bool? }
+// The model: the ticket's words, worked out by the day or the hour. An empty list is no answer.
+data Said {
+  seasons: List<Season>,
+  toys: List<Toy>,
+  crowds: List<Crowd>,
+  is_inside: Bool?,
+  times: List<DayPart>,
+}
 
 fn each_day(span: Span) -> List<Instant> {
   List.filled_by((span.last - span.first) / 86_400 + 1, i => Instant(span.first + i * 86_400))
 }
 
-fn seasons_of(photo: Photo) -> List<Season> { each_day(photo.taken).map(calendar.season_of) }
+table hours_of(time: DayPart) -> List<Int> {
+  :morning   => [5, 6, 7, 8, 9, 10, 11]
+  :afternoon => [12, 13, 14, 15, 16]
+  :evening   => [17, 18, 19, 20, 21, 22, 23, 0, 1, 2, 3, 4]
+}
+
+fn Said.fits_an_hour_of(self, span: Span) -> Bool {
+  hours = @times.flat_map(hours_of)
+  for t in span.first..=span.last by 3600 {
+    if not hours.is_empty() and not hours.has(t / 3600 % 24) { continue }
+    if @seasons.is_empty() or @seasons.has(calendar.season_of(t)) { return true }
+  }
+
+  false
+}
 
 fn Said.leaves(self, library: Library) -> List<Photo> {
   library.photos.filter(photo => {
-    (@seasons.is_empty() or seasons_of(photo).any(season => @seasons.has(season)))
+    @fits_an_hour_of(photo.taken)
       and (@toys.is_empty() or @toys.any(toy => toy.subject == photo.subject))
       and (@crowds.is_empty() or @crowds.any(crowd => min(crowd, 5) == min(photo.people.size, 5)))
       and (@is_inside is none or @is_inside == (photo.place == :house))
@@ -84,12 +107,17 @@ fn Said.memories(self) -> List<Memory> {
 
   var notebook = Notebook()
   if not @seasons.is_empty() { notebook.remember(:seasons(@seasons)) }
+  if not @times.is_empty() { notebook.remember(:day_parts(@times)) }
   for choice in Set.of(presses) { toggle(edit notebook, choice) }
   notebook.memories
 }
 
-test "the photos left and every count agree with the model" (shots: Shots, said: Said) {
-  (library, memories) = (library_of(shots), said.memories())
+test "the photos left and every count agree with the model" (
+  shots: Shots,
+  drift: Hours,
+  said: Said,
+) {
+  (library, memories) = (library_of(shots, drift: drift), said.memories())
   left = said.leaves(library)
   expect ids(Search(library, memories).photos_in(library)) == ids(left)
   if not left.is_empty() { expect clash.find_all(library, memories).is_empty() }

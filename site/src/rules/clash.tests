@@ -1,3 +1,4 @@
+import ./day_parts { DayPart }
 import ./samples { small_library, the_dog, the_move }
 
 fn named(memories: [Memory]) -> List<Memory>? { find(small_library(), memories) }
@@ -43,4 +44,12 @@ test "contradictions are named until the rest could be right" {
   ]
   expect find_all(small_library(), memories)
     == [[memories[5]], [memories[3], memories[4]], [memories[0], memories[1]]]
+}
+
+test "a time of day is named only if the other memories leave none of its hours" {
+  // These leave from 15:00:01 to 20:59:59 on the day of the move.
+  (after, before) = (Memory.landmark(the_move, :after), Memory.landmark(4, :before))
+  expect named([after, :person(:maya, true), before, :day_parts([:morning])])
+    == some([after, before, :day_parts([:morning])])
+  expect named([after, before, :day_parts([:morning, each(DayPart.afternoon, :evening)])]) is none
 }

@@ -1,6 +1,7 @@
 // The things that someone may remember about a picture, and the dates that each one leaves.
 import json { Json }
 import ./calendar { Season, season_of }
+import ./day_parts { DayPart, part_of }
 import ./library { Library, Occasion }
 import ./photos { Headcount, Person, Photo, Subject, extent }
 import ./places { Place, Setting }
@@ -24,6 +25,7 @@ pub type Memory =
   | things(List<Subject>)
   | headcounts(List<Headcount>)
   | setting(Setting)
+  | day_parts(List<DayPart>)
 
 Memory is Json
 
@@ -36,6 +38,7 @@ pub type Topic =
   | things
   | headcounts
   | setting
+  | day_parts
 
 pub fn Memory.topic(self) -> Topic {
   match self {
@@ -46,13 +49,14 @@ pub fn Memory.topic(self) -> Topic {
     :things(_) => :things
     :headcounts(_) => :headcounts
     :setting(_) => :setting
+    :day_parts(_) => :day_parts
   }
 }
 
-// Whether the memory agrees with what's in the photo, whatever its date.
+// Whether the memory agrees with what's in the photo, whenever it was taken.
 pub fn Memory.suits(self, photo: Photo) -> Bool {
   match self {
-    :seasons(_) | :landmark(_, _) => true
+    :seasons(_) | :landmark(_, _) | :day_parts(_) => true
     :person(who, is_there) => photo.people.has(who) == is_there
     :places(places) => places.has(photo.place)
     :things(things) => things.has(photo.subject)
@@ -71,7 +75,7 @@ pub spec fn is_on_side(t: Instant, side: Side, occasion: Occasion) -> Bool {
   }
 }
 
-// What the memory itself says about the date.
+// What the memory itself says about the date and the time.
 pub spec fn Memory.allows(self, library: Library, t: Instant) -> Bool {
   match self {
     :seasons(seasons) => seasons.has(season_of(t))
@@ -79,6 +83,7 @@ pub spec fn Memory.allows(self, library: Library, t: Instant) -> Bool {
       occasion = library.occasion(id) else return true
       is_on_side(t, side, occasion)
     }
+    :day_parts(parts) => parts.has(part_of(t))
     :person(_, _) | :places(_) | :things(_) | :headcounts(_) | :setting(_) => true
   }
 }
@@ -87,7 +92,7 @@ pub spec fn Memory.allows(self, library: Library, t: Instant) -> Bool {
 // time. That's what makes "with the dog" contradict "before the dog arrived".
 pub spec fn Memory.leaves(self, library: Library, t: Instant) -> Bool {
   match self {
-    :seasons(_) | :landmark(_, _) => library.span.has(t) and @allows(library, t)
+    :seasons(_) | :landmark(_, _) | :day_parts(_) => library.span.has(t) and @allows(library, t)
     :person(_, _) | :places(_) => {
       has_begun = any photo in library.photos { @suits(photo) and photo.taken.first <= t }
       goes_on = any photo in library.photos { @suits(photo) and t <= photo.taken.last }
@@ -102,8 +107,17 @@ pub spec fn Memory.leaves(self, library: Library, t: Instant) -> Bool {
   }
 }
 
+pub fn Memory.leaves_part(self, part: DayPart) -> Bool {
+  if self is :day_parts(parts) { parts.has(part) } else { true }
+}
+
+// A day is too short to draw, so the hours that a memory rules out aren't cut from its dates.
 pub fn Memory.dates(self, library: Library) -> List<Span> {
-  claim every t: Instant { covers(result, t) == @leaves(library, t) }
+  claim every t: Instant {
+    (covers(result, t) and @leaves_part(part_of(t))) == @leaves(library, t)
+  }
+
+  claim if self is :day_parts(_) { result == [library.span] }
   claim is_tidy(result)
 
   match self {
@@ -117,7 +131,7 @@ pub fn Memory.dates(self, library: Library) -> List<Span> {
       if suited.is_empty() { [] } else { [extent(suited)] }
     }
     :things(things) => dates_of_any(things, library)
-    :headcounts(_) | :setting(_) => [library.span]
+    :headcounts(_) | :setting(_) | :day_parts(_) => [library.span]
   }
 }
 

@@ -25,6 +25,7 @@ pub fn phrase(memory: Memory, notebook: Notebook, library: Library) -> Text {
       "with {listed(headcounts.map(headcount => Text(headcount.label)), conjunction: "or")} in it"
     }
     :setting(setting) => setting.name
+    :day_parts(parts) => "in the {listed(parts.map(part => Text(part.name)), conjunction: "or")}"
   }
 }
 

@@ -1,5 +1,6 @@
 // Narrowing the library by several memories at once.
 import ./calendar { Season, season_of }
+import ./day_parts { DayPart, part_of, reaches }
 import ./library { Library, Occasion }
 import ./memories { Memory, is_on_side }
 import ./photos { Headcount, Person, Photo, Subject }
@@ -18,8 +19,25 @@ pub spec fn is_possible(t: Instant, memories: [Memory], library: Library) -> Boo
   library.span.has(t) and every memory in memories { memory.leaves(library, t) }
 }
 
+pub fn possible_parts(memories: [Memory]) -> List<DayPart> {
+  claim every part: DayPart {
+    result.has(part) == (every memory in memories { memory.leaves_part(part) })
+  }
+
+  DayPart.all.filter(part => memories.all(memory => memory.leaves_part(part)))
+}
+
+// Each span starts and ends at a possible moment. In between, only the possible parts of a day are.
 pub fn possible_dates(library: Library, memories: [Memory]) -> List<Span> {
-  claim every t: Instant { covers(result, t) == is_possible(t, memories, library) }
+  claim every t: Instant {
+    (covers(result, t) and possible_parts(memories).has(part_of(t)))
+      == is_possible(t, memories, library)
+  }
+
+  claim every span in result {
+    is_possible(span.first, memories, library) and is_possible(span.last, memories, library)
+  }
+
   claim is_tidy(result)
 
   var dates: List<Span> = [library.span]
@@ -29,19 +47,31 @@ pub fn possible_dates(library: Library, memories: [Memory]) -> List<Span> {
     dates = intersect(dates, memory.dates(library))
   }
 
-  dates
+  day_parts.trim(dates, possible_parts(memories))
 }
 
-pub type Search { memories: List<Memory>, pub readonly dates: List<Span> }
+pub type Search {
+  memories: List<Memory>,
+  pub readonly dates: List<Span>,
+  pub readonly day_parts: List<DayPart>,
+}
 
 pub fn Search.new(library: Library, memories: [Memory]) -> Search {
   claim every photo in library.photos { result.keeps(photo) == could_be(photo, memories, library) }
 
-  Search { memories, dates: possible_dates(library, memories) }
+  Search { memories, dates: possible_dates(library, memories), day_parts: possible_parts(memories) }
 }
 
 pub fn Search.keeps(self, photo: Photo) -> Bool {
-  photo.taken.touches(@dates) and @memories.all(memory => memory.suits(photo))
+  photo.taken.touches(@dates)
+    and @memories.all(memory => memory.suits(photo))
+    and @fits_time_of_day(photo)
+}
+
+// A print could be from any hour of the dates that the other memories leave it.
+fn Search.fits_time_of_day(self, photo: Photo) -> Bool {
+  if not photo.is_print() { return @day_parts.has(part_of(photo.taken.first)) }
+  intersect([photo.taken], @dates).any(span => reaches(span, @day_parts))
 }
 
 pub fn is_kept_by(memory: Memory, photo: Photo, library: Library) -> Bool {

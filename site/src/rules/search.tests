@@ -1,4 +1,4 @@
-import ./samples { ids, range, shot, small_library, the_dog, the_move }
+import ./samples { ids, range, scan, shot, small_library, the_dog, the_move }
 
 fn found(memories: [Memory]) -> List<Int> {
   library = small_library()
@@ -91,4 +91,22 @@ test "a thing goes by the photo itself, and not by its occasion" {
 
   expect ids(Search(library, [:things([:sled, :snowman])]).photos_in(library)) == [1, 3]
   expect ids(Search(library, [:things([:snapshot])]).photos_in(library)) == [2]
+}
+
+test "any one of the times of day will do, and a print could be from any" {
+  expect found([:day_parts([:morning])]) == [10, 11, 12]
+  expect found([:day_parts([:morning, :evening])]) == [4, 10, 11, 12]
+  expect found([:day_parts([:afternoon])]) == [1, 2, 3, 5, 6, 7, 8, 9, 10, 11, 12]
+}
+
+test "one moment of a print has to fit both its date and its time of day" {
+  library = Library([
+    shot(1, "2014-12-31 12:30:00"),
+    shot(2, "2015-06-01 09:00:00"),
+    scan(3, "2014-01-01", "2014-12-31"),
+  ])
+
+  (part, kept) = each((DayPart.morning, 2), (:afternoon, 3), (:evening, 3))
+  search = Search(library, [:landmark(1, :after), :day_parts([part])])
+  expect ids(search.photos_in(library)) == [kept]
 }

@@ -1,4 +1,5 @@
 // Why a photo is in the results, or why it isn't.
+import ./day_parts { DayPart, part_of, reaches }
 import ./library { Library }
 import ./memories { Memory }
 import ./photos { Photo }
@@ -7,8 +8,8 @@ import ./spans { Instant, Span, covers, intersect, is_tidy }
 
 pub type Verdict =
   | fits
-  // Only these parts of a print's range fit.
-  | could_fit(List<Span>)
+  // Only these parts of a print's range fit, and only at these times of day.
+  | could_fit(parts: List<Span>, times: List<DayPart>)
   | ruled_out_by(List<Memory>)
   // Each memory fits some part of a print's range, but no part fits them all.
   | ruled_out_together
@@ -22,14 +23,22 @@ pub fn judge(photo: Photo, memories: [Memory], library: Library) -> Verdict {
   require library.photos.has(photo)
 
   // The verdict never disagrees with the search.
-  claim (result is :fits | :could_fit(_)) == could_be(photo, memories, library)
+  claim (result is :fits | :could_fit(_, _)) == could_be(photo, memories, library)
   claim (result is :fits) == (every t: Instant {
     if photo.taken.has(t) { fits_at(t, photo, memories, library) }
   })
 
-  claim if result is :could_fit(parts) {
+  claim if result is :could_fit(parts, times) {
     is_tidy(parts) and every t: Instant {
-      covers(parts, t) == (photo.taken.has(t) and fits_at(t, photo, memories, library))
+      (covers(parts, t) and times.has(part_of(t)))
+        == (photo.taken.has(t) and fits_at(t, photo, memories, library))
+    }
+  }
+
+  // No part begins or ends with a day on which only the wrong hours are left.
+  claim if result is :could_fit(parts, times) {
+    every span in parts {
+      times.has(part_of(span.first)) and times.has(part_of(span.last))
     }
   }
 
@@ -42,11 +51,12 @@ pub fn judge(photo: Photo, memories: [Memory], library: Library) -> Verdict {
   claim if result is :ruled_out_by(named) { not named.is_empty() }
 
   // A photo whose date is known is never spoken of as a print.
-  claim if result is :could_fit(_) | :ruled_out_together { photo.is_print() }
+  claim if result is :could_fit(_, _) | :ruled_out_together { photo.is_print() }
 
   search = Search(library, memories)
   if search.keeps(photo) {
-    parts = intersect([photo.taken], search.dates)
+    times = search.day_parts
+    parts = day_parts.trim(intersect([photo.taken], search.dates), times)
 
     // A person, a place or a thing leaves the whole range of any photo that it suits.
     prove every t: Instant {
@@ -56,7 +66,8 @@ pub fn judge(photo: Photo, memories: [Memory], library: Library) -> Verdict {
     }
 
     prove every t: Instant {
-      covers(parts, t) == (photo.taken.has(t) and fits_at(t, photo, memories, library))
+      (covers(parts, t) and times.has(part_of(t)))
+        == (photo.taken.has(t) and fits_at(t, photo, memories, library))
     }
 
     prove if (every t: Instant { covers(parts, t) == photo.taken.has(t) }) {
@@ -65,7 +76,9 @@ pub fn judge(photo: Photo, memories: [Memory], library: Library) -> Verdict {
       spans.whole_span_is_one_piece(parts, photo.taken)
     }
 
-    return if parts == [photo.taken] { :fits } else { :could_fit(parts) }
+    other_times = DayPart.all.filter(time => not times.has(time))
+    is_whole = parts == [photo.taken] and not reaches(photo.taken, other_times)
+    return if is_whole { :fits } else { :could_fit(parts, times) }
   }
 
   against = memories.filter(memory => not is_kept_by(memory, photo, library))

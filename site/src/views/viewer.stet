@@ -6,6 +6,7 @@ import ../album
 import ../notes
 import ../results
 import ../rules/captions { listed }
+import ../rules/day_parts { DayPart }
 import ../rules/library { Occasion }
 import ../rules/neighbors
 import ../rules/photos { Photo }
@@ -103,9 +104,10 @@ view Details(photo: Photo, occasion: Occasion) {
 fn reason(photo: Photo) -> Text {
   match verdict.judge(photo, notes.remembered, album.library) {
     :fits => "This fits everything you remember."
-    :could_fit(parts) => {
+    :could_fit(parts, times) => {
       dates = listed(parts.map(captions.dates), conjunction: "or")
-      "This print fits if it's from {dates}."
+      hours = if times == DayPart.all { "" } else { ", {notes.phrase(:day_parts(times))}" }
+      "This print fits if it's from {dates}{hours}."
     }
     :ruled_out_by(memories) => {
       quoted = memories.map(memory => "“{notes.phrase(memory)}”")
