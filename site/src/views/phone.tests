@@ -93,6 +93,10 @@ test "the questions about the picture are in the sheet, and fit across it" with 
   expect not tab.overflows_horizontally(css(".answers"))
   tab.click("Show 8 photos")
   expect not tab.overflows_horizontally(css("html"))
+
+  for button in ["What do you remember?", "Morning"] { tab.click(button) }
+  expect not tab.overflows_horizontally(css(".answers"))
+  expect tab.texts(css(".done")) == ["Show 6 photos"]
 }
 
 test "an Undo message is clear of the button that opens the sheet, and of the sheet's own"

@@ -7,6 +7,7 @@ import ../album
 import ../notes
 import ../rules/calendar { Season }
 import ../rules/choices { Question }
+import ../rules/day_parts { DayPart }
 import ../rules/photos { Person }
 import ../rules/places { Place }
 import ../scene/scene { Portrait }
@@ -33,6 +34,7 @@ pub view Recall(takes_focus: Bool = false) {
       />
     </section>
   }
+  <section><h2>"What time of day?"</h2><DayParts/></section>
   <section><h2>"Where might it be?"</h2><Places/></section>
 }
 
@@ -64,6 +66,37 @@ view Seasons(takes_focus: Bool) {
           :autumn => <Icon name={icons.leaf}/>
         }
         {season.label}
+      </button>
+    }
+  </div>
+}
+
+view DayParts() {
+  live chosen: List<DayPart> = if notes.book.memory_of(:day_parts) is some(:day_parts(parts)) {
+    parts
+  } else {
+    []
+  }
+
+  fn toggle(part: DayPart) {
+    parts = DayPart.all.filter(other => @chosen.has(other) != (other == part))
+    if parts.is_empty() { notes.forget(:day_parts) } else { notes.remember(:day_parts(parts)) }
+  }
+
+  <div class="day-parts">
+    for part in DayPart.all {
+      <button
+        class="part-{part.name}"
+        aria-pressed={@chosen.has(part)}
+        data-tip={part.hours}
+        on.click={toggle(part)}
+      >
+        match part {
+          :morning => <Icon name={icons.sunrise}/>
+          :afternoon => <Icon name={icons.sun}/>
+          :evening => <Icon name={icons.moon}/>
+        }
+        {part.label}
       </button>
     }
   </div>
