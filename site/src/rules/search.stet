@@ -19,6 +19,16 @@ pub spec fn is_possible(t: Instant, memories: [Memory], library: Library) -> Boo
   library.span.has(t) and every memory in memories { memory.leaves(library, t) }
 }
 
+// A person, a place or a thing leaves the whole range of any photo that it suits.
+pub proof fn suited_photo_is_left_whole(library: Library, photo: Photo, memories: [Memory]) {
+  require library.photos.has(photo) and every memory in memories { memory.suits(photo) }
+  claim every t: Instant {
+    if photo.taken.has(t) {
+      is_possible(t, memories, library) == (every memory in memories { memory.allows(library, t) })
+    }
+  }
+}
+
 pub fn possible_parts(memories: [Memory]) -> List<DayPart> {
   claim every part: DayPart {
     result.has(part) == (every memory in memories { memory.leaves_part(part) })
@@ -59,10 +69,29 @@ pub type Search {
 pub fn Search.new(library: Library, memories: [Memory]) -> Search {
   claim every photo in library.photos { result.keeps(photo) == could_be(photo, memories, library) }
 
-  Search { memories, dates: possible_dates(library, memories), day_parts: possible_parts(memories) }
+  search = Search {
+    memories,
+    dates: possible_dates(library, memories),
+    day_parts: possible_parts(memories),
+  }
+
+  prove every photo in library.photos {
+    search.keeps(photo) == could_be(photo, memories, library)
+  } by {
+    if memories.all(memory => memory.suits(photo)) {
+      suited_photo_is_left_whole(library, photo, memories)
+    }
+  }
+
+  search
 }
 
 pub fn Search.keeps(self, photo: Photo) -> Bool {
+  claim result
+    == ((every memory in @memories { memory.suits(photo) }) and any t: Instant {
+      photo.taken.has(t) and covers(@dates, t) and @day_parts.has(part_of(t))
+    })
+
   photo.taken.touches(@dates)
     and @memories.all(memory => memory.suits(photo))
     and @fits_time_of_day(photo)
@@ -162,7 +191,7 @@ pub proof fn true_answer_loses_nothing(
   claim Search(library, after).keeps(photo)
 }
 
-// The next three say what one memory keeps without using `suits` or `allows`, which `could_be`
+// The next four say what one memory keeps without using `suits` or `allows`, which `could_be`
 // relies on.
 pub proof fn memories_mean_what_they_say(library: Library, photo: Photo) {
   require library.photos.has(photo)
@@ -197,6 +226,28 @@ pub proof fn answers_about_the_picture_mean_what_they_say(library: Library, phot
 
   claim is_kept_by(:setting(:indoors), photo, library) == (photo.place is :flat | :house)
   claim is_kept_by(:setting(:outdoors), photo, library) != (photo.place is :flat | :house)
+}
+
+pub proof fn times_of_day_mean_what_they_say(library: Library, photo: Photo, parts: List<DayPart>) {
+  require library.photos.has(photo)
+  claim is_kept_by(:day_parts(parts), photo, library)
+    == (any t: Instant { photo.taken.has(t) and parts.has(part_of(t)) })
+
+  // No dated photo falls between two times of day, or is under both.
+  claim if not photo.is_print() {
+    every part: DayPart {
+      is_kept_by(:day_parts([part]), photo, library) == (part == part_of(photo.taken.first))
+    }
+  }
+
+  // No print is lost for want of a time.
+  claim if photo.taken.last - photo.taken.first >= 86_399 and not parts.is_empty() {
+    is_kept_by(:day_parts(parts), photo, library)
+  }
+
+  prove if photo.taken.last - photo.taken.first >= 86_399 and not parts.is_empty() {
+    reaches(photo.taken, parts)
+  }
 }
 
 pub proof fn landmarks_mean_what_they_say(

@@ -3,7 +3,7 @@ import ./day_parts { DayPart, part_of, reaches }
 import ./library { Library }
 import ./memories { Memory }
 import ./photos { Photo }
-import ./search { Search, could_be, is_kept_by }
+import ./search { Search, could_be, is_kept_by, suited_photo_is_left_whole }
 import ./spans { Instant, Span, covers, intersect, is_tidy }
 
 pub type Verdict =
@@ -58,13 +58,7 @@ pub fn judge(photo: Photo, memories: [Memory], library: Library) -> Verdict {
     times = search.day_parts
     parts = day_parts.trim(intersect([photo.taken], search.dates), times)
 
-    // A person, a place or a thing leaves the whole range of any photo that it suits.
-    prove every t: Instant {
-      if photo.taken.has(t) {
-        every memory in memories { memory.leaves(library, t) == memory.allows(library, t) }
-      }
-    }
-
+    proof suited_photo_is_left_whole(library, photo, memories)
     prove every t: Instant {
       (covers(parts, t) and times.has(part_of(t)))
         == (photo.taken.has(t) and fits_at(t, photo, memories, library))
