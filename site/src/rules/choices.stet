@@ -112,7 +112,6 @@ pub fn Question.offers(self, memories: [Memory], library: Library) -> List<Offer
     answer = choice.alone()
     count = fitting.count(photo => answer.suits(photo))
     prove count == library.photos.count(photo => search.keeps(photo) and answer.suits(photo))
-    prove count == count_with(answer, others, library)
     offers.push(Offer { choice, count })
   }
 

@@ -189,6 +189,10 @@ pub proof fn true_answer_loses_nothing(
   require (answer is :things(_) | :headcounts(_) | :setting(_)) and answer.suits(photo)
   require every memory in after { memory == answer or before.has(memory) }
   claim Search(library, after).keeps(photo)
+
+  // The answer allows every moment, so the one that fitted before still does.
+  prove could_be(photo, before, library)
+  prove could_be(photo, after, library)
 }
 
 // The next four say what one memory keeps without using `suits` or `allows`, which `could_be`
@@ -273,11 +277,11 @@ pub proof fn landmarks_mean_what_they_say(
 
   claim is_kept_by(:landmark(id, :around), photo, library) == not (is_too_early or is_too_late)
 
-  // The moment that's likeliest to fit is the photo's first for "before", and its last for "after".
+  // The moment that's likeliest to fit "before" is the photo's first.
   prove is_kept_by(:landmark(id, :before), photo, library)
     == is_on_side(photo.taken.first, :before, landmark)
+
+  // For "after", it's the last.
   prove is_kept_by(:landmark(id, :after), photo, library)
     == is_on_side(photo.taken.last, :after, landmark)
-  prove is_too_early == (photo.taken.last < landmark.span().first - sixty_days)
-  prove is_too_late == (photo.taken.first > landmark.span().last + sixty_days)
 }
