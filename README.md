@@ -32,12 +32,12 @@ It's written in Stet, whose pages are experimental, and has been tried only in C
 
 - Proved: a photo is kept exactly when its people and place suit every memory, and some moment in its range fits them all. Forgetting a memory never loses a photo, and nor does making its date vaguer.
 - Proved: which months make a season, and which photos each kind of memory keeps, including the 60 days of "around". A landmark is found by its first photo's id.
-- Proved: the verdict on an opened photo agrees with the search. It says that the photo fits just when its whole range does, and if only some does, it gives exactly those parts, in order. It names every memory that rules the photo out by itself, and no other.
+- Proved: the verdict on an opened photo agrees with the search. It says that the photo fits just when its whole range does, and if only some does, it gives exactly those parts, in order, with the times of day that fit in them. It names every memory that rules the photo out by itself, and no other.
 - Only tested: turning a moment into a date, and putting the verdict into words.
 
 **Contradictory memories are named when they leave no possible dates.** A person or a place leaves only the dates from its first photo to its last, so "with Biscuit" contradicts "before the dog arrived". The flat in August 2016 is a contradiction too, though the family still lived there. Contradictions are named, a sentence for each, until the memories left unnamed could all be right. No memory is in two of them, so one that shares a memory with a named one may not get a sentence. A way out says "another contradiction remains" whenever one would, named or not.
 
-- Proved: memories are named exactly when no date in the library fits them all, and those left unnamed can always all be right. Each contradiction's memories are the searcher's own and can't all be right, but without any one of them the rest could be. No memory is in two, and none is named while a photo fits.
+- Proved: memories are named exactly when no moment in the library's dates fits them all, and those left unnamed can always all be right. Each contradiction's memories are the searcher's own and can't all be right, but without any one of them the rest could be. No memory is in two, and none is named while a photo fits.
 - Only tested: that the naming comes to an end, that the page shows them all, marks them on the timeline, names them in the viewer and brings them into view, and what it promises for letting one go.
 
 **A true answer about what's in a photo never rules it out.** Each of the three questions' answers is one memory. A thing goes by the photo itself, and not by its occasion's title, and "nothing special" is a plain snapshot. Biscuit counts toward how many are in it. The flat and the house are indoors. Any one of several things or numbers will do, while indoors and outdoors replace each other. Pressing a choice again takes it back.
@@ -51,6 +51,9 @@ It's written in Stet, whose pages are experimental, and has been tried only in C
 - Only tested: that its lane is drawn over those dates.
 
 **Morning, afternoon and evening neither overlap nor leave a gap.** Morning is from 05:00:00 to 11:59:59, afternoon from 12:00:00 to 16:59:59, and evening from 17:00:00 to 04:59:59. A photo goes by the time that the viewer shows. The answer is one memory, any one of its times will do, and pressing one again takes it back. It leaves those hours of every day, and its lane is one unbroken band, since a day is too short to draw. "Jog my memory" doesn't ask it, and no hunt has it as a clue.
+
+- Proved: which hours make each time of day, and that every second is in just one. An answer keeps a dated photo exactly when it was taken in one of its times, and never rules out by itself a print that covers a whole day. Its dates are one stretch, from the library's start to its end. What's proved here of prints, contradictions and counts holds with a time of day among the memories.
+- Only tested: that the viewer shows the time that the search goes by, what a press does, the words, the drawing of the lane, and that "Jog my memory" and the hunts leave it out.
 
 **A choice's count is exactly what choosing it alone would leave,** with the other memories as they are. Every photo that fits those counts under just one choice of a question, so the counts of the chosen ones add up to the headline. A choice with 0 is dimmed, but keeps its place and can still be pressed.
 
