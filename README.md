@@ -18,73 +18,81 @@ It's written in Stet, whose pages are experimental, and has been tried only in C
 
 ## The rules
 
+The proofs cover only the rules in site/src/rules. These are only tested, for every rule below:
+
+- The page itself: that each button uses the right rule with the right input, and all that the page draws, counts and puts into words.
+- That the family's photos have unique ids, and that a moment is turned into the right date.
+
+What a rule requires of the page, such as that an opened photo is in the library, is checked at run time wherever it isn't proved. The look of the scenes and of the things' small pictures was checked by eye.
+
 **Every photo belongs to exactly one occasion.** A new occasion starts after a pause of over 4 hours (30 hours when the family is staying away), or a journey of over 10 km. Photos at one place that are up to 3 seconds apart fold into a stack. Scanned prints are grouped only with prints of the same range and place.
 
-- Proved of every `Library`: its occasions and their stacks neither lose nor repeat a photo. The photos are put in time order, with the prints apart, and are cut into occasions and then stacks at every gap and nowhere else. A gap is just what's described above, with those numbers, so a print is never joined to a dated photo. The occasions are oldest first.
-- Only tested: which places on the map are near each other and which are away, that a print is a photo with a range of dates, and that the family's photos have unique ids.
+- Proved: occasions and stacks neither lose nor repeat a photo. They're cut at those pauses and between places that aren't near, and nowhere else. A print is never joined to a dated photo. The occasions are oldest first.
+- Only tested: which places are near (within 10 km), which count as away, and which photos count as prints.
 
-**Filtering never changes the grouping.** The library is grouped once, and other files can only read it.
+**Filtering never changes the grouping.** The library is grouped once, as the page opens.
 
 - Proved: a search leaves an occasion with the same stacks, and only hides photos in them. The occasions that it lists are the library's own, and each has a photo that fits. Their stacks hold every photo that fits, once.
-- Only tested: that the page draws those occasions in order, with a tile for each stack that has a photo that fits. The frames of the family's bursts all have the same people, so some tests give the page other photos, through the `Roll` port.
+- Only tested: that a search keeps the occasions in order.
 
 **A print stays in whenever any part of its range could fit.** One moment has to fit all the memories together. So a print from January to November 2016 isn't "in winter, after the move" of that August.
 
-- Proved: a photo is kept exactly when its people and place suit every memory, and some moment in its range fits them all. Forgetting a memory never loses a photo, and nor does making its date vaguer.
-- Proved: which months make a season, and which photos each kind of memory keeps, including the 60 days of "around". A landmark is found by its first photo's id.
-- Proved: the verdict on an opened photo agrees with the search. It says that the photo fits just when its whole range does, and if only some does, it gives exactly those parts, in order, with the times of day that fit in them. It names every memory that rules the photo out by itself, and no other.
-- Only tested: turning a moment into a date, and putting the verdict into words.
+- Proved: a photo is kept exactly when its people, place and thing suit every memory, and some moment in its range fits them all. Forgetting a memory never loses a photo. A photo that's kept would still be kept if its date were vaguer.
+- Proved: which months make a season, and which photos each kind of memory keeps, including the 60 days of "around".
+- Proved: the reason given for an opened photo agrees with the search. The photo "fits everything" just when its whole range does. If only part of a print's range fits, the reason has exactly those dates and times of day. For a photo that's out, it names every memory that rules it out alone, and no other.
 
 **Contradictory memories are named when they leave no possible dates.** A person or a place leaves only the dates from its first photo to its last, so "with Biscuit" contradicts "before the dog arrived". The flat in August 2016 is a contradiction too, though the family still lived there. Contradictions are named, a sentence for each, until the memories left unnamed could all be right. No memory is in two of them, so one that shares a memory with a named one may not get a sentence. A way out says "another contradiction remains" whenever one would, named or not.
 
 - Proved: memories are named exactly when no moment in the library's dates fits them all, and those left unnamed can always all be right. Each contradiction's memories are the searcher's own and can't all be right, but without any one of them the rest could be. No memory is in two, and none is named while a photo fits.
-- Only tested: that the naming comes to an end, that the page shows them all, marks them on the timeline, names them in the viewer and brings them into view, and what it promises for letting one go.
+- Only tested: that the naming comes to an end, and what a way out promises for letting a memory go.
 
 **A true answer about what's in a photo never rules it out.** Each of the three questions' answers is one memory. A thing goes by the photo itself, and not by its occasion's title, and "nothing special" is a plain snapshot. Biscuit counts toward how many are in it. The flat and the house are indoors. Any one of several things or numbers will do, while indoors and outdoors replace each other. Pressing a choice again takes it back.
 
 - Proved: which photos each answer keeps, and that adding a true one never loses a photo, even a print. A press turns its choice on or off, and changes no other question's answer, landmark or heart.
-- Only tested: what a press does to the same question's other choices, their order, and the words.
+- Only tested: what a press does to the same question's other choices, and their order.
 
 **Things say something about the date.** A thing leaves the dates from its first photo to its last, and of those only the seasons that one of its photos could be from. A print counts for every season that its range touches. So "with a snowman" contradicts "in summer". Several things leave whatever any one of them leaves, and nothing in between. Nothing special, how many, and indoors or outdoors each leave every date, so they're never named in a contradiction.
 
-- Proved: each answer leaves exactly those dates, and one that leaves every date in that way is never named, even if it lists other things beside nothing special.
-- Only tested: that its lane is drawn over those dates.
+- Proved: each answer leaves exactly those dates. No contradiction names how many, indoors or outdoors, or an answer that includes nothing special.
 
 **Morning, afternoon and evening neither overlap nor leave a gap.** Morning is from 05:00:00 to 11:59:59, afternoon from 12:00:00 to 16:59:59, and evening from 17:00:00 to 04:59:59. A photo goes by the time that the viewer shows. The answer is one memory, any one of its times will do, and pressing one again takes it back. It leaves those hours of every day, and its lane is one unbroken band, since a day is too short to draw. "Jog my memory" doesn't ask it, and no hunt has it as a clue.
 
-- Proved: which hours make each time of day, and that every second is in just one. An answer keeps a dated photo exactly when it was taken in one of its times, and never rules out by itself a print that covers a whole day. Its dates are one stretch, from the library's start to its end. What's proved here of prints, contradictions and counts holds with a time of day among the memories.
-- Only tested: that the viewer shows the time that the search goes by, what a press does, the words, the drawing of the lane, and that "Jog my memory" and the hunts leave it out.
+- Proved: which hours make each time of day, and that every second is in just one. An answer keeps a dated photo exactly when it was taken in one of the chosen times. By itself, it never rules out a print whose range is a day or longer. The other rules' proofs hold with a time of day among the memories.
+- Only tested: that the viewer shows the time that the search goes by, what pressing a time does, and that "Jog my memory" and the hunts leave it out.
 
 **A choice's count is exactly what choosing it alone would leave,** with the other memories as they are. Every photo that fits those counts under just one choice of a question, so the counts of the chosen ones add up to the headline. A choice with 0 is dimmed, but keeps its place and can still be pressed.
 
 - Proved: each count is the number of photos that fit the choice and the other memories, and the chosen choices' counts add up to the number that fit them all. Every photo suits just one thing and one of indoors and outdoors, and just one of 1 to 5+ if anybody is in it.
-- Only tested: that somebody is in each of the family's photos, and that the page shows each count by its choice.
+- Only tested: that somebody is in each of the family's photos.
 
 **No answer that "Jog my memory" offers leaves no photos.** It asks about things, how many, and indoors or outdoors, in that order, and then "before or after this?". It offers only the choices that leave photos, with their counts, and one press answers. It skips a question that's been answered, that's been passed since it was opened, or where fewer than two choices leave photos.
 
-- Proved: a question about the picture is only asked if it's neither answered nor passed. It has at least two choices, and each leaves as many photos as it says, which is never 0. "Before this" keeps the likely photos that are wholly before the occasion, and "After this" those wholly after, and there are some of each.
-- Only tested: the questions' order, that none is skipped and no choice left out without cause, and that ids are unique, which "Before this" and "After this" rely on.
+- Proved: a question about the picture is only asked if it's neither answered nor passed. It has at least two choices, and each leaves as many photos as it says, which is never 0.
+- Proved: "before or after this?" is only asked about an occasion that's neither answered nor passed, and has a likely photo wholly on each side. Each answer keeps the photos on its side, provided that the occasion is one of the library's own.
+- Only tested: that the occasion is the library's own, the questions' order, and that no question or choice is left out without cause.
 
 **Whatever is offered as before or after lies wholly on that side.** "What came before" is the latest dated occasion that ends before the opened one's range starts, and "What came after" is the earliest that starts after its range ends. Prints are never offered. If there's none, that button is left out.
 
 - Proved: what's offered is one of the library's dated occasions, with every photo on that side. No other such occasion is nearer, and one is offered whenever there is one.
-- Only tested: that each button shows and opens the occasion for its own side.
 
 **Every collected photo is on exactly one card, and no other photo is on any.** The collected frames of one stack share a card, which shows their number if there are several. Its heart puts them all back. It says "Doesn't fit your memories" when none of them fits. The tab's number and the download cover every collected photo.
 
-- Proved: that rule, and that each card has just the collected frames of one stack, with the earliest on top. The cards are in the date order of their top photos.
-- Only tested: that the page draws those cards, with their numbers, hearts and notes.
+- Proved: the cards hold each collected photo once, and no other. Each has just the collected frames of one stack, with the earliest on top, and they're in the date order of their top photos. The list that's counted and downloaded has just the collected photos, in date order.
+- Only tested: a card's number, its heart, and when it says "Doesn't fit your memories".
 
-**A change to the memories, the landmarks or the collection leaves the other two alone.** So "Start over" keeps the names and the hearts.
+**A change to the memories, the landmarks or the collection leaves the other two alone.** So "Start over" keeps the names and the hearts. There's at most one memory for each topic, which is a question, a person or a landmark.
 
-- Proved of each of the `Notebook`'s eight changes, and a new one would need the same claim. Changing one memory, name or collected photo affects no other, and no topic has two memories. The list that's counted and downloaded has just the collected photos, in date order.
-- Proved: undoing a fresh start keeps every memory but the clues that it began with. It brings back each earlier memory, unless there's a newer one on its topic, and adds no other.
+- Proved: each of the eight ways to change them leaves the other two alone, though a new way would need its own claim. Changing one memory, name or collected photo affects no other, and no topic has two memories.
+- Proved: undoing "Start over" or "Search by this memory" takes away only the clues that the search put in. It brings back each earlier memory, unless there's a newer one on its topic, and adds no other.
 - Checked at run time: a saved notebook that has two memories on one topic isn't used.
-- Only tested: which change each button makes, when Undo is offered and for what, what counts as one topic, which names are refused, and saving.
+- Only tested: when Undo is offered, undoing two fresh starts together, what counts as one topic, which names are refused, and saving.
 
-It's also proved that a hunt that the page makes up is for the photo that was picked, and has clues that never rule it out, and that a question is never about an occasion that was skipped or answered, and has likely photos on both sides. That a question is found at all is only tested, as are Dad's first hunt and the way back to it, judging a guess, the turning points, a stack's heart and which photos share a zoom.
+**A hunt's clues never rule out its photo.**
 
-Every proof stops at the edge of site/src/rules. What the page passes to the rules, and all that it draws and counts, is only tested. A rule's `require`, such as that a photo to be judged is in the library, is checked at run time wherever it isn't proved. The look of the scenes and of the things' small pictures was checked by eye.
+- Proved: this holds for every hunt that the page makes up.
+- Only tested: Dad's first hunt, the way back to it, and judging a guess.
+
+The turning points, a stack's heart and which photos share a zoom are only tested.
 
 ## Where the brief is silent
 
@@ -114,7 +122,7 @@ Every proof stops at the edge of site/src/rules. What the page passes to the rul
 
 ## The code
 
-In site/src, rules/ has the rules and their claims, with no vars or views. family/ makes up the photos, scene/ draws them, and views/ has the rest of the page. The files beside app.stet hold its state.
+In site/src, rules/ has the rules and their claims, with no vars or views. family/ makes up the photos, scene/ draws them, and views/ has the rest of the page. The files beside app.stet hold its state. The frames of the family's bursts all have the same people, so some tests give the page other photos, through the `Roll` port.
 
 The page uses Stet's look, icons, dialog, tabs, toasts, tooltips, MultiSelect and zoomable. These parts were left:
 
