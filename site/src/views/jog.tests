@@ -1,4 +1,4 @@
-import test_tabs { BrowserTab, css, open_tab }
+import test_tabs { BrowserTab, css, open_tab, wait }
 import ./tab_steps { headline, open_and_press, open_with_his_memory }
 
 with test_tabs
@@ -70,4 +70,27 @@ test "a question that was answered beside the page isn't asked again" {
   tab = open_and_press(["Search by this memory", "1 in it", "2 in it", "Jog my memory"])
   tab.click("I can't say")
   expect tab.texts(css(".jog h2")) == ["Indoors or outdoors?"]
+}
+
+test "a double click on a side answers once, and a press a second later answers again" {
+  set_time_limit(120s)
+  tab = open_tab("/")
+  jog_to_before_or_after(tab)
+  tab.double_click("Before this")
+  expect tab.texts(css(".phrase")) == ["before the move"]
+  expect headline(tab) == "2,509 photos could be the one"
+  expect tab.texts(css(".jog hgroup p")) == ["9 May 2011"]
+  wait(1s)
+  tab.click("Before this")
+  expect headline(tab) == "959 photos could be the one"
+}
+
+test "a double click passes just one question" {
+  set_time_limit(120s)
+  tab = open_tab("/")
+  jog_to_before_or_after(tab)
+  wait(1s)
+  tab.double_click("I can't say")
+  expect tab.texts(css(".jog h3")) == ["the dog arrived"]
+  expect headline(tab) == "5,763 photos could be the one"
 }
