@@ -1,4 +1,7 @@
-import test_tabs { BrowserTab, css, open_tab, wait }
+import test_tabs { BrowserTab, css, open_blank_tab, open_tab, wait }
+import ../album { Roll }
+import ../rules/photos { Photo }
+import ./odd_roll { OddRoll, odd_photos }
 import ./tab_steps { headline, open_and_press, open_with_his_memory }
 
 with test_tabs
@@ -93,4 +96,48 @@ test "a double click passes just one question" {
   tab.double_click("I can't say")
   expect tab.texts(css(".jog h3")) == ["the dog arrived"]
   expect headline(tab) == "5,763 photos could be the one"
+}
+
+fn open_after_passing(questions: Int, browser: Str) -> BrowserTab {
+  tab = open_blank_tab(browser: browser)
+  tab.add_touch_screen()
+  tab.visit("/")
+  tab.click("Jog my memory")
+  for _ in 0..questions { tab.click("I can't say") }
+  wait(1s)
+  tab
+}
+
+// Both taps land on the same spot, whatever has come there in between.
+fn double_tap(tab: BrowserTab, target: Str) {
+  button = tab.bounding_box(target)
+  (x, y) = (button.x + button.width / 2.0, button.y + button.height / 2.0)
+  for _ in 0..2 {
+    dialog = tab.bounding_box(css("dialog"))
+    tab.finger_down(css("dialog"), x - dialog.x, y - dialog.y)
+    tab.finger_up()
+  }
+}
+
+// What's remembered, and the question or the photo that's showing.
+fn progress(tab: BrowserTab) -> List<Text> {
+  tab.texts(css(".phrase, dialog :is(h2, h3, hgroup p)"))
+}
+
+// With a ball in one photo, there's cause to ask every question.
+fn roll_with_a_ball() -> List<Photo> {
+  odd_photos()
+    .map(photo => Photo { ..photo, subject: if photo.id == 5 { :ball } else { :snapshot } })
+}
+
+test "on any answer to any question, a double click or tap does what one press does"
+    with Roll = OddRoll { roll: roll_with_a_ball() } {
+  set_time_limit(120s)
+  passed = each(0..4)
+  (once, twice) = (open_after_passing(passed, "once"), open_after_passing(passed, "twice"))
+  answer = css(".jog button:not(.link)", text: each(once.texts(css(".jog button:not(.link)"))))
+  before = progress(once)
+  once.click(answer)
+  if each(true, false) { twice.double_click(answer) } else { double_tap(twice, answer) }
+  expect progress(once) != before and progress(twice) == progress(once)
 }
