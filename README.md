@@ -71,6 +71,10 @@ What a rule requires of the page, such as that an opened photo is in the library
 - Proved: "before or after this?" is only asked about an occasion that's neither answered nor passed, and has a likely photo wholly on each side. Each answer keeps the photos on its side, provided that the occasion is one of the library's own.
 - Only tested: that the occasion is the library's own, the questions' order, and that no question or choice is left out without cause.
 
+**A double click or tap never answers two questions.** In "Jog my memory", it answers only the question that was showing, if its second half comes within half a second. A later press answers the next one.
+
+- Only tested, on every answer of each kind of question.
+
 **Whatever is offered as before or after lies wholly on that side.** "What came before" is the latest dated occasion that ends before the opened one's range starts, and "What came after" is the earliest that starts after its range ends. Prints are never offered. If there's none, that button is left out.
 
 - Proved: what's offered is one of the library's dated occasions, with every photo on that side. No other such occasion is nearer, and one is offered whenever there is one.

@@ -8,6 +8,7 @@ import ../results
 import ../rules/captions
 import ../rules/choices { Choice, Question }
 import ../rules/library { Occasion }
+import ../rules/memories { Side }
 import ../rules/questions
 import ../scene/scene { Scene }
 import ./offers { Offers }
@@ -30,6 +31,21 @@ pub view Jog(on.close) {
     Window.focus("jog-question")
   }
 
+  fn answer_side(occasion: Occasion, side: Side) {
+    notes.remember(:landmark(occasion.id(), side))
+    focus_next("jog-{side.name}")
+  }
+
+  fn skip(occasion: Occasion) {
+    @skipped.push(occasion.id())
+    focus_next("jog-skip")
+  }
+
+  // Every "before or after this?" has the same answers, so the focus stays on the one it was on.
+  fn focus_next(button: Str) {
+    Window.focus(if @asked is none { "jog-question" } else { button })
+  }
+
   fn show_results() {
     browsing.show_results()
     on.close()
@@ -40,22 +56,24 @@ pub view Jog(on.close) {
     on.close()
   }
 
+  // The keys give each question its own buttons. Stet drops the second half of a double click or
+  // tap only if it lands on another control than the first did.
   <Dialog class="jog" aria-label="Jog my memory" on.close={on.close()}>
     if @about_picture is some(next) {
       <Title text={next.question.title}/>
       <Offers question={next.question} offers={next.offers} on.choose={answer(value)}/>
-      <button on.click={pass(next.question)}>"I can't say"</button>
+      <button key={next.question} on.click={pass(next.question)}>"I can't say"</button>
     } else if @asked is some(occasion) {
       <Title text="Was it before or after this?"/>
       <Reminder occasion={occasion}/>
-      <div class="answers">
-        <button class="primary" on.click={notes.remember(:landmark(occasion.id(), :before))}>
+      <div class="answers" key={occasion.id()}>
+        <button id="jog-before" class="primary" on.click={answer_side(occasion, :before)}>
           <Icon name={icons.arrow_left}/>"Before this"
         </button>
-        <button class="primary" on.click={notes.remember(:landmark(occasion.id(), :after))}>
+        <button id="jog-after" class="primary" on.click={answer_side(occasion, :after)}>
           "After this"<Icon name={icons.arrow_right}/>
         </button>
-        <button on.click={@skipped.push(occasion.id())}>"I can't say"</button>
+        <button id="jog-skip" on.click={skip(occasion)}>"I can't say"</button>
         <button on.click={look_through(occasion)}>"It was then!"</button>
       </div>
     } else {

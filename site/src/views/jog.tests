@@ -141,3 +141,17 @@ test "on any answer to any question, a double click or tap does what one press d
   if each(true, false) { twice.double_click(answer) } else { double_tap(twice, answer) }
   expect progress(once) != before and progress(twice) == progress(once)
 }
+
+test "the keyboard stays on its answer until the questions run out" with Roll = OddRoll {} {
+  tab = open_tab("/")
+  tab.click("Jog my memory")
+  for _ in 0..2 { tab.click("I can't say") }
+  button = each("Before this", "After this", "I can't say")
+  tab.focus(button)
+  while tab.is_visible(button) {
+    expect tab.is_focused(button)
+    tab.press("enter")
+  }
+
+  expect tab.is_focused(css(".jog h2", text: "That's as far as questions go"))
+}
