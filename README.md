@@ -13,7 +13,7 @@ It's written in Stet, whose pages are experimental, and has been tried only in C
 
     stet run --watch    # serves the page
     stet prove          # proves the claims
-    stet test           # runs the tests, some of them in Chromium
+    stet test           # runs the tests, some of them in Chromium; --scripts adds those in test/
     stet release        # writes the site to site/dist
 
 ## The rules
@@ -71,7 +71,7 @@ What a rule requires of the page, such as that an opened photo is in the library
 - Proved: "before or after this?" is only asked about an occasion that's neither answered nor passed, and has a likely photo wholly on each side. Each answer keeps the photos on its side, provided that the occasion is one of the library's own.
 - Only tested: that the occasion is the library's own, the questions' order, and that no question or choice is left out without cause.
 
-**A double click or tap never answers two questions.** In "Jog my memory", it answers only the question that was showing, if its second half comes within half a second. A later press answers the next one.
+**A double click or tap never answers two questions.** In "Jog my memory", it answers only the question that was showing, even on a phone that's slow to draw the next. A press a second later answers the next one.
 
 - Only tested, on every answer of each kind of question.
 

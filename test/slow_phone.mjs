@@ -19,10 +19,9 @@ async function afterTaps(open, answer, taps) {
 
   const [point, start] = [await tab.middleOf(answer), Date.now() / 1000];
   for (const delay of taps) {
-    for (const [type, touchPoints] of [["touchStart", [point]], ["touchEnd", []]]) {
-      await tab.send("Input.dispatchTouchEvent", { type, touchPoints, timestamp: start + delay });
-    }
-
+    const touch = (type, touchPoints) =>
+      tab.send("Input.dispatchTouchEvent", { type, touchPoints, timestamp: start + delay });
+    await Promise.all([touch("touchStart", [point]), touch("touchEnd", [])]);
     await sleep(1000);
   }
 

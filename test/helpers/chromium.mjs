@@ -7,24 +7,24 @@ import { tmpdir } from "node:os";
 import { join } from "node:path";
 import { setTimeout as sleep } from "node:timers/promises";
 
-const { SITE, PORT, CHROME, CHROME_PATH } = process.env;
-
-// Chromium has no sandbox for root, and won't start until that's acknowledged.
-const rootFlags = process.getuid() === 0 ? ["--no-sandbox"] : [];
+const { SITE, CHROME, CHROME_PATH, STET_NO_BROWSER_SANDBOX } = process.env;
+const sandboxFlags = STET_NO_BROWSER_SANDBOX === "1" ? ["--no-sandbox"] : [];
 
 // Calls `check` with a function that opens the page on a first visit.
 export async function withChromium(check) {
-  const server = createServer(serveFile).listen(PORT, "127.0.0.1");
+  const server = createServer(serveFile).listen(0, "127.0.0.1");
+  await once(server, "listening");
+  const url = `http://127.0.0.1:${server.address().port}/`;
   const profile = mkdtempSync(join(tmpdir(), "profile-"));
   const chromium = spawn(
     CHROME_PATH ?? CHROME ?? "chromium",
-    ["--headless", "--remote-debugging-pipe", `--user-data-dir=${profile}`, ...rootFlags],
+    ["--headless", "--remote-debugging-pipe", `--user-data-dir=${profile}`, ...sandboxFlags],
     { stdio: ["ignore", "ignore", "ignore", "pipe", "pipe"], timeout: 300_000 },
   );
   const [send, exited] = [connect(chromium), once(chromium, "exit")];
   try {
     const ended = exited.then(() => Promise.reject(Error("Chromium ended early")));
-    await Promise.race([check(options => openTab(send, options)), ended]);
+    await Promise.race([check(prepare => openTab(send, url, prepare)), ended]);
   } finally {
     chromium.kill();
     await exited;
@@ -58,7 +58,7 @@ function connect(chromium) {
 }
 
 // `prepare` holds DevTools commands to send before the page loads.
-async function openTab(sendToBrowser, prepare) {
+async function openTab(sendToBrowser, url, prepare) {
   const { browserContextId } = await sendToBrowser("Target.createBrowserContext");
   const { targetId } =
     await sendToBrowser("Target.createTarget", { url: "about:blank", browserContextId });
@@ -87,7 +87,7 @@ async function openTab(sendToBrowser, prepare) {
 
   await send("Page.enable");
   for (const [method, params] of Object.entries(prepare)) await send(method, params);
-  await send("Page.navigate", { url: `http://127.0.0.1:${PORT}/` });
+  await send("Page.navigate", { url });
   while (!await run(() => document.querySelector("#headline") !== null)) await sleep(50);
   return { send, run, middleOf, click };
 }

@@ -1,4 +1,5 @@
 // A run of questions: what's in the picture, and then "before or after this?".
+import browser
 import icons { Icon }
 import widgets/dialog { Dialog }
 import ../album
@@ -13,6 +14,22 @@ import ../rules/questions
 import ../scene/scene { Scene }
 import ./offers { Offers }
 import ./viewer
+
+var was_last_press_here = false
+
+// A slow phone can hear the second half of a double tap too late for Stet to drop it, but the
+// browser's count is still right. This outlasts the dialog, since an answer may open the viewer.
+task drop_late_halves {
+  document.on_click(click => drop_if_second_half(click), capture: true)
+}
+
+fn drop_if_second_half(click: browser.PointerEvent) {
+  if click.detail <= 1 {
+    @was_last_press_here = click.target?.as<Element>()?.closest(".jog") is not none
+  } else if @was_last_press_here {
+    click.stop_propagation()
+  }
+}
 
 pub view Jog(on.close) {
   var passed: List<Question> = []
