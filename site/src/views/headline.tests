@@ -52,3 +52,29 @@ test "the tally counts only the occasions and prints that are left" {
   expect open_with_his_memory().texts(css("#tally"))
     == ["From 32 of 726 occasions, with {prints} roughly dated prints"]
 }
+
+// The lanes and the headline. Each call has a browser of its own, so it's a first visit.
+fn after_undo(earlier: Str, since: [Text]) -> (List<Text>, Text) {
+  tab = open_tab("/", browser: "{earlier} {since.join(" ")}")
+  for button in [earlier, "Search by this memory"] { tab.click(button) }
+  for button in since { tab.click(button) }
+  tab.click("Undo")
+  (tab.texts(css(".phrase")), headline(tab))
+}
+
+test "undoing a search keeps an answer given since, even if it's the same as a clue" {
+  set_time_limit(120s)
+  expect after_undo("Maya: not sure", ["Forget in winter", "Winter"])
+    == (["in winter", "with Maya"], "753 photos could be the one")
+  expect after_undo("Maya: not sure", ["Before the move", "After the move"])
+    == (["after the move", "with Maya"], "1,899 photos could be the one")
+  expect after_undo("Summer", ["Forget in winter", "Winter"])
+    == (["in winter"], "1,502 photos could be the one")
+}
+
+test "undoing a search brings back what it set aside, even if its clue has been forgotten" {
+  set_time_limit(120s)
+  expect after_undo("Maya: not sure", []) == (["with Maya"], "2,981 photos could be the one")
+  expect after_undo("Summer", ["Forget in winter"])
+    == (["in summer"], "1,910 photos could be the one")
+}
