@@ -1,6 +1,6 @@
 // The notebook's claims don't say which change a button makes, so these read back what's saved.
 import json
-import test_tabs { BrowserTab, css }
+import test_tabs { BrowserTab, css, open_tab }
 import ./album { Roll }
 import ./views/odd_roll { OddRoll }
 import ./views/tab_steps { headline, open_with_saved, photos_on }
@@ -73,6 +73,48 @@ test "whatever any two buttons take away can all be brought back" with Roll = Od
   }
 
   expect saved(tab) == (start.memories, [], start.collection)
+}
+
+// There are few topics, so that a clue is often taken back and given again.
+table Press   | button: Str             | is_fresh_start: Bool {
+  winter      | "Winter"                | false
+  summer      | "Summer"                | false
+  after_move  | "After the move"        | false
+  before_move | "Before the move"       | false
+  start_over  | "Start over"            | true
+  search      | "Search by this memory" | true
+}
+
+data Turn { press: Press, is_in_other_tab: Bool }
+type Turns = List<Turn> where it.size <= 6
+
+fn newer_over_older(newer: [Memory], older: [Memory]) -> List<Memory> {
+  newer + older.filter(memory => not newer.any(it => it.topic() == memory.topic()))
+}
+
+test "Undo leaves what's been said since in any tab, over what was set aside" (turns: Turns)
+    with Roll = OddRoll {} {
+  set_time_limit(120s)
+  (tab, other) = (open_tab("/"), open_tab("/"))
+  for button in ["Summer", "Maya: not sure"] { tab.click(button) }
+  var set_aside = saved(tab).0, said = List<Memory>()
+  tab.click("Search by this memory")
+
+  for Turn { press, is_in_other_tab } in turns {
+    if not tab.is_visible(press.button) or tab.is_disabled(press.button) { continue }
+    before = saved(tab).0
+    if press.is_fresh_start {
+      tab.click(press.button)
+      set_aside = newer_over_older(said, set_aside)
+      said.clear()
+    } else {
+      (if is_in_other_tab { other } else { tab }).click(press.button)
+      said = saved(tab).0.filter(memory => said.has(memory) or not before.has(memory))
+    }
+  }
+
+  tab.click("Undo")
+  expect Set.of(saved(tab).0) == Set.of(newer_over_older(said, set_aside))
 }
 
 test "a saved notebook with two memories on one topic isn't used" {
