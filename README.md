@@ -87,9 +87,13 @@ What a rule requires of the page, such as that an opened photo is in the library
 **A change to the memories, the landmarks or the collection leaves the other two alone.** So "Start over" keeps the names and the hearts. There's at most one memory for each topic, which is a question, a person or a landmark.
 
 - Proved: each of the eight ways to change them leaves the other two alone, though a new way would need its own claim. Changing one memory, name or collected photo affects no other, and no topic has two memories.
-- Proved: undoing "Start over" or "Search by this memory" takes away only the clues that the search put in. It brings back each earlier memory, unless there's a newer one on its topic, and adds no other.
 - Checked at run time: a saved notebook that has two memories on one topic isn't used.
-- Only tested: when Undo is offered, undoing two fresh starts together, what counts as one topic, which names are refused, and saving.
+- Only tested: what counts as one topic, which names are refused, and saving.
+
+**Undo never loses anything that's been said or collected since.** Undoing "Search by this memory" takes away only the clues that haven't been touched, in any tab. An answer that's been given or changed since stays, even if it ends up the same as a clue. If a clue was only forgotten, the earlier memory on its topic still comes back.
+
+- Proved: given the untouched clues, undoing "Start over" or "Search by this memory" takes away only those. It brings back each earlier memory, unless there's a newer one on its topic, and adds no other.
+- Only tested: keeping track of which clues are untouched, when Undo is offered, and undoing two fresh starts together.
 
 **A hunt's clues never rule out its photo.**
 
@@ -116,7 +120,7 @@ The turning points, a stack's heart and which photos share a zoom are only teste
 - The viewer keeps its zoom between the frames of one stack, until it's closed, and shows any other photo whole.
 - A turning point shows one photo, and its heart is for that photo alone.
 - A collected photo stays when a memory rules it out.
-- "Start over", "Search by this memory" and putting photos back can be undone for ten seconds. Undo keeps whatever was said or collected since, and two fresh starts in that time are undone together. Nothing else has an Undo, including removing a name and forgetting one memory.
+- "Start over", "Search by this memory" and putting photos back can be undone for ten seconds. Two fresh starts in that time are undone together. Nothing else has an Undo, including removing a name and forgetting one memory.
 - "Back to Dad's first memory" is offered whenever another hunt, or none, is showing. It starts that hunt unfound, and changes no memory, landmark or heart.
 - "Search by this memory" goes once just its clues are remembered. With any memory besides, it's a quiet link by the hint.
 - On a phone the questions are in a sheet, and scroll above a strip that holds its button. A message such as Undo stays clear of that button, and of "What do you remember?".

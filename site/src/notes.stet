@@ -1,4 +1,6 @@
 // The notebook, as it's saved in the browser.
+import browser
+import json
 import storage
 import widgets/toasts
 import ./album
@@ -9,9 +11,11 @@ import ./rules/notebook { Notebook }
 import ./rules/photos { Photo }
 import ./rules/phrases
 
-data FreshStart { earlier: Notebook, clues: List<Memory> }
+const storage_key = "notebook"
 
-live store = storage.slot("notebook", first_notebook())
+data FreshStart { earlier: Notebook, untouched_clues: List<Memory> }
+
+live store = storage.slot(storage_key, first_notebook())
 var undoable: FreshStart? = none
 
 pub live book = @store.value
@@ -40,25 +44,47 @@ fn first_notebook() -> Notebook {
   first
 }
 
-pub fn remember(memory: Memory) { @store.change(it => it.remember(memory)) }
+pub fn remember(memory: Memory) { change_memories(it => it.remember(memory)) }
 
-pub fn forget(topic: Topic) { @store.change(it => it.forget(topic)) }
+pub fn forget(topic: Topic) { change_memories(it => it.forget(topic)) }
 
-pub fn toggle_choice(choice: Choice) { @store.change(it => choices.toggle(edit it, choice)) }
+pub fn toggle_choice(choice: Choice) { change_memories(it => choices.toggle(edit it, choice)) }
+
+fn change_memories(change: pure fn(edit Notebook)) {
+  @store.change(change)
+  note_touched_clues(@book)
+}
+
+// The store takes in only the latest of another tab's saves, which isn't all of them if this tab
+// was busy or asleep.
+task hear_every_save {
+  window.on_storage(save => {
+    if save.key != storage_key { return }
+    note_touched_clues(json.try_decode<Notebook>(save.new_value else return) else return)
+  })
+}
+
+// Once a clue has gone, the same memory can only come back as the searcher's own, which Undo keeps.
+fn note_touched_clues(saved: Notebook) {
+  if edit @undoable is some(start) {
+    start.untouched_clues.retain(clue => saved.memories.has(clue))
+  }
+}
 
 // If the last fresh start can still be undone, the new Undo takes back both.
 pub action start_from(clues: List<Memory>) {
   restart if running
 
   var earlier = copy @book
-  if @undoable.take() is some(last) { earlier.bring_back(last.earlier, last.clues) }
+  if @undoable.take() is some(last) { earlier.bring_back(last.earlier, last.untouched_clues) }
   replace_memories(clues)
   if earlier.memories.all(memory => clues.has(memory)) { return }
 
-  @undoable = FreshStart { earlier, clues }
+  @undoable = FreshStart { earlier, untouched_clues: clues }
   is_undone = await toasts.show_with_button("Your earlier memories were set aside.", "Undo")
-  @undoable = none
-  if is_undone { @store.change(it => it.bring_back(earlier, clues)) }
+  if @undoable.take() is some(start) and is_undone {
+    change_memories(it => it.bring_back(start.earlier, start.untouched_clues))
+  }
 }
 
 fn replace_memories(memories: [Memory]) {

@@ -2,7 +2,7 @@
 import json
 import test_tabs { BrowserTab, css, open_tab }
 import ./album { Roll }
-import ./views/odd_roll { OddRoll }
+import ./views/odd_roll { OddRoll, story_days }
 import ./views/tab_steps { headline, open_with_saved, photos_on }
 
 with test_tabs
@@ -93,7 +93,7 @@ fn newer_over_older(newer: [Memory], older: [Memory]) -> List<Memory> {
 }
 
 test "Undo leaves what's been said since in any tab, over what was set aside" (turns: Turns)
-    with Roll = OddRoll {} {
+    with Roll = OddRoll { roll: story_days(1) } {
   set_time_limit(120s)
   (tab, other) = (open_tab("/"), open_tab("/"))
   for button in ["Summer", "Maya: not sure"] { tab.click(button) }

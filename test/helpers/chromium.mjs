@@ -9,6 +9,10 @@ import { setTimeout as sleep } from "node:timers/promises";
 
 const { SITE, CHROME, CHROME_PATH, STET_NO_BROWSER_SANDBOX } = process.env;
 const sandboxFlags = STET_NO_BROWSER_SANDBOX === "1" ? ["--no-sandbox"] : [];
+const desktop = {
+  "Emulation.setDeviceMetricsOverride":
+    { width: 1400, height: 900, deviceScaleFactor: 1, mobile: false },
+};
 
 // Calls `check` with a function that opens the page on a first visit.
 export async function withChromium(check) {
@@ -72,7 +76,7 @@ async function openTab(sendToBrowser, url, prepare) {
       awaitPromise: true,
       returnByValue: true,
     });
-    if (exceptionDetails) throw Error(result.description);
+    if (exceptionDetails) throw Error(exceptionDetails.exception.description);
     return result.value;
   }
 
@@ -86,7 +90,10 @@ async function openTab(sendToBrowser, url, prepare) {
   }
 
   await send("Page.enable");
-  for (const [method, params] of Object.entries(prepare)) await send(method, params);
+  for (const [method, params] of Object.entries({ ...desktop, ...prepare })) {
+    await send(method, params);
+  }
+
   await send("Page.navigate", { url });
   while (!await run(() => document.querySelector("#headline") !== null)) await sleep(50);
   return { send, run, middleOf, click };

@@ -64,7 +64,8 @@ pub fn Notebook.forget_all(edit self) {
   @memories.clear()
 }
 
-// Undoes a fresh start, which had put `clues` in place of the memories in `earlier`.
+// Undoes a fresh start, which had set aside the memories in `earlier`. `clues` are those of the
+// memories that it put in which haven't been touched since.
 pub fn Notebook.bring_back(edit self, earlier: Notebook, clues: [Memory]) {
   // Nothing that has been said since is lost.
   claim every memory in old @memories { clues.has(memory) or @memories.has(memory) }
