@@ -1,7 +1,9 @@
-import test_tabs { css, open_tab }
+import test_tabs { BrowserTab, css, open_tab }
 import ../family/camera
 import ../family/story
-import ./tab_steps { days_of, his_photos, is_winter, open_with_his_memory }
+import ./tab_steps {
+  days_of, headline, his_photos, is_winter, open_and_press, open_with_his_memory,
+}
 
 with test_tabs
 
@@ -55,6 +57,41 @@ test "a year leads to its first occasion, and a new memory leads back to the sta
   expect tab.texts(css(".occasion .date"))[0].ends_with("Jan 2018")
   tab.click("Maya: not sure")
   expect tab.texts(css(".occasion .date"))[0] == "About 2015–2017"
+}
+
+fn years_with(tab: BrowserTab, state: Str) -> List<Int> {
+  List
+    .filled_by(23, i => 2005 + i)
+    .filter(year => tab.count(css("[aria-label='Go to {year}']{state}")) == 1)
+}
+
+fn go_to(tab: BrowserTab, year: Int) -> Text {
+  tab.click("Go to {year}")
+  tab.texts(css(".occasion .date"))[0]
+}
+
+test "a New Year's Eve counts for whichever years its likely photos are from" {
+  set_time_limit(120s)
+  tab = open_and_press(["fireworks"])
+  expect years_with(tab, ":enabled") == List.filled_by(20, i => 2008 + i)
+  expect go_to(tab, 2010) == "31 Dec 2010 – 1 Jan 2011"
+  for year in [2025, 2026] {
+    expect go_to(tab, year) == "31 Dec 2025 – 1 Jan 2026"
+    expect years_with(tab, "[aria-current=true]") == [2025, 2026, 2027]
+  }
+
+  tab.click("1 in it")
+  expect headline(tab) == "21 photos could be the one"
+  expect years_with(tab, ":enabled")
+    == [2008, 2009, 2011, 2012, 2014, 2015, 2017, 2018, 2019, 2022, 2023]
+}
+
+test "a print counts only for the year at the middle of its range" {
+  set_time_limit(120s)
+  tab = open_and_press(["Search by this memory"])
+  expect years_with(tab, ":enabled") == [2016, 2017, 2018, 2019]
+  expect go_to(tab, 2016) == "About 2015–2017"
+  expect go_to(tab, 2019) == "31 Dec 2018 – 1 Jan 2019"
 }
 
 test "a landmark's flag stands where its lane begins, within its year" {
