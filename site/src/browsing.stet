@@ -2,6 +2,7 @@
 import ./notes
 import ./results
 import ./rules/library { Occasion }
+import ./rules/years
 
 const page_size = 15
 
@@ -19,7 +20,9 @@ pub live total = results.occasions.size
 pub live start = if @wanted_start < @total { @wanted_start } else { 0 }
 pub live end = min(@start + page_size, @total)
 pub live shown: List<Occasion> = results.occasions[@start..@end]
-pub live years = results.occasions.map(occasion => occasion.year())
+live years_of_each = results.occasions.map(occasion => years.of(occasion, results.current))
+pub live listed_years = @years_of_each.flat_map(it => it)
+pub live shown_years = @years_of_each[@start..@end].flat_map(it => it)
 
 task begin_each_search_at_its_start {
   restart on notes.remembered
@@ -54,7 +57,7 @@ pub fn show_earlier() { turn_to(max(@start - page_size, 0)) }
 pub fn show_later() { turn_to(@end) }
 
 pub fn show_year(year: Int) {
-  @wanted_start = @years.find(year) else return
+  @wanted_start = @years_of_each.find_where(it => it.has(year)) else return
   show_results()
 }
 

@@ -1,4 +1,5 @@
 // The record that the library keeps for each picture.
+import ./calendar
 import ./places { Place }
 import ./spans { Span }
 
@@ -53,6 +54,13 @@ pub data Photo {
 }
 
 pub fn Photo.is_print(self) -> Bool { @taken.first < @taken.last }
+
+// A print counts only for the year at the middle of its range.
+pub fn Photo.year(self) -> Int {
+  claim if not @is_print() { result == calendar.date_of(@taken.first).year }
+
+  calendar.date_of(@taken.middle()).year
+}
 
 // Biscuit counts. The family took no photo with nobody in it, so there's no headcount for one.
 pub fn Photo.headcount(self) -> Headcount? {

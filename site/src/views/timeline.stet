@@ -83,8 +83,8 @@ view Years() {
       <button
         class="plain"
         aria-label="Go to {year}"
-        aria-current={browsing.years[browsing.start..browsing.end].has(year)}
-        disabled={not browsing.years.has(year)}
+        aria-current={browsing.shown_years.has(year)}
+        disabled={not browsing.listed_years.has(year)}
         on.click={browsing.show_year(year)}
       >
         <span class="century">"{year / 100}"</span>{(year % 100).zero_pad(2)}
