@@ -1,5 +1,5 @@
 import json
-import test_tabs { BrowserTab, css, open_tab }
+import test_tabs { BrowserTab, css, open_tab, wait }
 import ../album { Roll }
 import ../rules/captions
 import ../rules/notebook { Notebook }
@@ -146,4 +146,31 @@ test "a card has its earliest frame on top, and fits if any frame does" with Rol
   expect tab.is_visible("Collected (0)")
   tab.click("Undo")
   expect saved_collection(tab) == Set.of(frames)
+}
+
+fn messages(tab: BrowserTab) -> List<Text> { tab.texts(css(".toast > span")) }
+
+fn first_heart_of_row(row: Int) -> Text {
+  css(".occasion:nth-child({row}) .tile:first-child .heart")
+}
+
+test "seven cards put back in a row share one message, and one Undo" {
+  set_time_limit(120s)
+  tab = open_tab("/")
+  tab.resize(390, 800)
+  for row in 1..=10 { tab.click(first_heart_of_row(row)) }
+  tab.click("Collected (10)")
+  first_heart = css(".collection figure:first-child .heart")
+  for _ in 0..7 {
+    wait(2s)
+    tab.click(first_heart)
+  }
+
+  wait(8s)
+  expect messages(tab) == ["Put back 7 photos."] and tab.is_visible("Collected (3)")
+  for button in ["Likely photos", first_heart_of_row(11), "Undo"] { tab.click(button) }
+
+  tab.click("Collected (11)")
+  tab.click(first_heart)
+  expect messages(tab) == ["Put back 1 photo."]
 }
