@@ -1,4 +1,5 @@
 import json
+import random
 import test_tabs { BrowserTab, css, open_tab, wait }
 import ../album { Roll }
 import ../rules/captions
@@ -173,4 +174,55 @@ test "seven cards put back in a row share one message, and one Undo" {
   tab.click("Collected (11)")
   tab.click(first_heart)
   expect messages(tab) == ["Put back 1 photo."]
+}
+
+// There are few hearts, and the occasion's covers the others, so a photo is often put back twice.
+type Weeding = heart(photo: Int) | whole_occasion | pause | undo | dismiss
+
+test "one message stands for just the photos put back since it came" with Roll = OddRoll {} {
+  set_time_limit(120s)
+  steps: List<Weeding> = [
+    :heart(1), :heart(5), :heart(6), :whole_occasion, :pause, :pause, :undo, :dismiss,
+  ]
+  tab = open_with_collected([1, 2, 3, 4, 5, 6], false)
+  tab.click("Forget without Maya")
+  var rng = random.new(each(0..4)), put_back = Set<Int>(), seconds_left = 0
+  for _ in 0..60 {
+    before = saved_collection(tab)
+    match steps[rng.below(steps.size)] {
+      :heart(id) => tab.click("Collect {captions.photo_label(odd_photo(id))}")
+      :whole_occasion => tab.click("Collect the likely photos of 1 Jul 2015")
+      :pause => {
+        wait(4s)
+        seconds_left -= 4
+      }
+      :undo if seconds_left > 0 => {
+        tab.click("Undo")
+        expect saved_collection(tab) == Set.of(before.keys() + put_back.keys())
+        seconds_left = 0
+      }
+      :dismiss if seconds_left > 0 => {
+        tab.click("Dismiss")
+        seconds_left = 0
+      }
+      else => continue
+    }
+
+    if seconds_left <= 0 { put_back.clear() }
+    for id in before {
+      if saved_collection(tab).has(id) { continue }
+      put_back.add(id)
+      seconds_left = 10
+    }
+
+    message = "Put back {put_back.size.with_noun("photo", "photos")}."
+    expect messages(tab) == if put_back.is_empty() { [] } else { [message] }
+  }
+}
+
+test "a fresh start's message stays apart from the one for photos put back" with Roll = OddRoll {} {
+  tab = open_with_collected([5, 6], false)
+  heart = css(".collection figure:first-child .heart")
+  for button in ["Collected (2)", heart, "Start over", heart] { tab.click(button) }
+  expect messages(tab).sorted() == ["Put back 2 photos.", "Your earlier memories were set aside."]
 }
