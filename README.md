@@ -100,6 +100,10 @@ What a rule requires of the page, such as that an opened photo is in the library
 - Proved: given the untouched clues, undoing "Start over" or "Search by this memory" takes away only those. It brings back each earlier memory, unless there's a newer one on its topic, and adds no other.
 - Only tested: keeping track of which clues are untouched, when Undo is offered, and undoing two fresh starts together.
 
+**There's at most one message for photos put back.** Those put back while it's showing join it, as in "Put back 7 photos.", and its ten seconds start again. It counts each photo once. Its Undo brings them all back, and keeps any collected meanwhile. Once it has gone, the next starts afresh. The message for "Start over" or "Search by this memory" is separate.
+
+- Only tested, on drawn runs of hearts, pauses, Undo and Dismiss.
+
 **A hunt's clues never rule out its photo.**
 
 - Proved: this holds for every hunt that the page makes up.

@@ -17,6 +17,7 @@ data FreshStart { earlier: Notebook, untouched_clues: List<Memory> }
 
 live store = storage.slot(storage_key, first_notebook())
 var undoable: FreshStart? = none
+var just_put_back = Set<Int>()
 
 pub live book = @store.value
 pub live remembered = @book.memories
@@ -111,12 +112,14 @@ pub fn toggle_collected(photos: [Photo]) {
 
 pub fn collect(ids: [Int]) { @store.change(it => it.collect(ids)) }
 
-// Each call has its own Undo, which adds the photos again, and so keeps any collected meanwhile.
+// Photos put back while the message is showing join it. Its Undo adds them all again, and so keeps
+// any collected meanwhile.
 pub action put_back(ids: List<Int>) {
-  overlap if running
+  restart if running
 
   @store.change(it => it.put_back(ids))
-  if await toasts.show_with_button("Put back {ids.size.with_noun("photo", "photos")}.", "Undo") {
-    collect(ids)
-  }
+  for id in ids { @just_put_back.add(id) }
+  photos = @just_put_back.size.with_noun("photo", "photos")
+  if await toasts.show_with_button("Put back {photos}.", "Undo") { collect(@just_put_back.keys()) }
+  @just_put_back.clear()
 }
