@@ -40,6 +40,22 @@ function contrasts(selector) {
     });
 }
 
+// These presses bring up each kind of message and dialog, and buttons that are pressed and not.
+const tour = [
+  "Search by this memory",
+  "Biscuit: not sure",
+  "Start over",
+  "Jog my memory",
+  "a tent",
+  "I can't say",
+  "It was then!",
+  "Collect",
+  "Close",
+  "Turning points",
+  "Collected (1)",
+  "Rename the move",
+];
+
 await withChromium(async open => {
   for (const scheme of ["light", "dark"]) {
     for (const [fault, cause] of Object.entries(storageFaults)) {
@@ -48,13 +64,20 @@ await withChromium(async open => {
         "Page.addScriptToEvaluateOnNewDocument": { source: `(${cause})()` },
       });
 
+      // Returns the labels that are showing.
+      async function press(button) {
+        await tab.click(button);
+        const labels = await tab.run(contrasts, "button:enabled");
+        const faint = labels.filter(({ ratio }) => ratio < 4.5);
+        assert.deepEqual(faint, [], `${scheme}, ${fault}, after ${button}: ${JSON.stringify(faint)}`);
+        return labels.map(({ label }) => label);
+      }
+
       const isWarning = () => tab.run(() => document.body.innerText.includes("couldn't be saved"));
-      await tab.click("Morning");
-      assert(await isWarning());
-      const [{ label, ratio }] = await tab.run(contrasts, "#notices button");
-      assert(label === "Dismiss" && ratio >= 4.5, `${scheme}, ${fault}: "${label}" has ${ratio}`);
-      await tab.click("Dismiss");
+      assert((await press("Morning")).includes("Dismiss") && await isWarning());
+      await press("Dismiss");
       assert(!await isWarning());
+      for (const button of tour) await press(button);
     }
   }
 });
