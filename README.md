@@ -109,6 +109,10 @@ What a rule requires of the page, such as that an opened photo is in the library
 - Proved: this holds for every hunt that the page makes up.
 - Only tested: Dad's first hunt, the way back to it, and judging a guess.
 
+**A warning's "Dismiss" can be read.** If storage is full or blocked, the page says that changes couldn't be saved. That button's label has a contrast of at least 4.5 to 1, in light and dark mode.
+
+- Only tested, along with the other buttons' labels, though not the dimming of a choice with 0.
+
 The turning points, a stack's heart and which photos share a zoom are only tested.
 
 ## Where the brief is silent
