@@ -65,11 +65,11 @@ What a rule requires of the page, such as that an opened photo is in the library
 - Proved: each count is the number of photos that fit the choice and the other memories, and the chosen choices' counts add up to the number that fit them all. Every photo suits just one thing and one of indoors and outdoors, and just one of 1 to 5+ if anybody is in it.
 - Only tested: that somebody is in each of the family's photos.
 
-**No answer that "Jog my memory" offers leaves no photos.** It asks about things, how many, and indoors or outdoors, in that order, and then "before or after this?". It offers only the choices that leave photos, with their counts, and one press answers. It skips a question that's been answered, that's been passed since it was opened, or where fewer than two choices leave photos.
+**No answer that "Jog my memory" offers leaves no photos.** It asks about things, how many, and indoors or outdoors, in that order, and then "before or after this?". It offers only the choices that leave photos, with their counts, and one press answers. It skips a question that's been answered, that's been passed since it was opened, or where fewer than two choices leave photos. "It was then!" only opens the occasion, and changes no memory. It's offered even for an occasion that's ruled out, since that's how to learn that a memory is wrong.
 
 - Proved: a question about the picture is only asked if it's neither answered nor passed. It has at least two choices, and each leaves as many photos as it says, which is never 0.
 - Proved: "before or after this?" is only asked about an occasion that's neither answered nor passed, and has a likely photo wholly on each side. Each answer keeps the photos on its side, provided that the occasion is one of the library's own.
-- Only tested: that the occasion is the library's own, the questions' order, and that no question or choice is left out without cause.
+- Only tested: that the occasion is the library's own, the questions' order, what "It was then!" does, and that no question or choice is left out without cause.
 
 **A double click or tap never answers two questions.** In "Jog my memory", it answers only the question that was showing, even on a phone that's slow to draw the next. A press a second later answers the next one.
 
@@ -137,13 +137,14 @@ The turning points, a stack's heart and which photos share a zoom are only teste
 - "Back to Dad's first memory" is offered whenever another hunt, or none, is showing. It starts that hunt unfound, and changes no memory, landmark or heart.
 - "Search by this memory" goes once just its clues are remembered. With any memory besides, it's a quiet link by the hint.
 - On a phone the questions are in a sheet, and scroll above a strip that holds its button. A message such as Undo stays clear of that button, and of "What do you remember?".
+- On a small phone, a message may cover part of "Jog my memory" until it goes or is closed.
 - What's saved refers to photos by id, so the made-up library has to stay the same. A test pins it.
 - A browser that's killed can lose its last minute of changes, and of two tabs that save in the same instant, one can lose its change.
 - If a saved notebook can't be read, the page says so and starts a new one. The old text stays in the browser's storage, under "notebook.unread".
 
 ## The code
 
-In site/src, rules/ has the rules and their claims, with no vars or views. family/ makes up the photos, scene/ draws them, and views/ has the rest of the page. The files beside app.stet hold its state. The frames of the family's bursts all have the same people, so some tests give the page other photos, through the `Roll` port.
+In site/src, rules/ has the rules and their claims, with no vars or views. family/ makes up the photos, scene/ draws them, and views/ has the rest of the page. The files beside app.stet hold its state. The frames of the family's bursts all have the same people, so some tests give the page other photos, through the `Roll` port. The scripts in test/ drive the built page in Chromium, for what a page test can't do.
 
 The page uses Stet's look, icons, dialog, tabs, toasts, tooltips, MultiSelect and zoomable. These parts were left:
 

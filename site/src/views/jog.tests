@@ -27,12 +27,13 @@ test "an answer becomes a memory, and a skipped question doesn't" {
   expect headline(tab) == "{count} photos could be the one"
 }
 
-test "recognizing the occasion opens it" {
+test "recognizing the occasion opens it, and changes no memory" {
   tab = open_with_his_memory()
   jog_to_before_or_after(tab)
-  title = tab.texts(css(".jog h3"))
+  (title, notebook) = (tab.texts(css(".jog h3")), tab.stored(:local, "notebook"))
   tab.click("It was then!")
   expect tab.texts(css(".viewer h3")) == title and tab.count(css(".jog")) == 0
+  expect tab.stored(:local, "notebook") == notebook
 }
 
 // The question, and then each choice's name and count.
