@@ -21,7 +21,6 @@ pub proof fn lead_to_every_likely_photo(library: Library, search: Search, year: 
   prove every photo in search.photos_in(library) {
     any occasion in listed { occasion.photos.has(photo) }
   } by {
-    prove search.keeps(photo) and library.photos.count_of(photo) > 0
     prove listed.sum(occasion => occasion.photos.count_of(photo)) > 0
   }
 
