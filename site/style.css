@@ -43,7 +43,7 @@ h1, h2, h3 { font-family: var(--font-heading); letter-spacing: 0 }
 h1, .headline h2 { margin: 0; font-size: 1.7rem }
 button:where(:not([class], [role])) { background: var(--card); box-shadow: 0 0 0 1px var(--border) }
 /* Stet gives a notice's buttons the color of its text, which is close to that background. */
-#notices button { color: var(--foreground) }
+#notices button { padding-inline: .6rem; color: var(--foreground); text-decoration: none }
 
 #headline { scroll-margin: 1rem }
 [role=tabpanel] { padding-top: 1rem }
