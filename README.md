@@ -78,7 +78,7 @@ What a rule requires of the page, such as that an opened photo is in the library
 **A year can be pressed exactly when a likely photo counts for it.** A photo counts for the year that it's from, and a print only for the year at the middle of its range. The year leads to the first listed occasion that has such a photo, and is underlined while any such occasion is on the page.
 
 - Proved: a listed occasion counts for just the years of its likely photos, and some listed occasion counts for a year exactly when some likely photo does.
-- Only tested: that the year leads to the first of those occasions, and when it's underlined.
+- Only tested: which year a print counts for, that the year leads to the first of those occasions, and when it's underlined.
 
 **Whatever is offered as before or after lies wholly on that side.** "What came before" is the latest dated occasion that ends before the opened one's range starts, and "What came after" is the earliest that starts after its range ends. Prints are never offered. If there's none, that button is left out.
 

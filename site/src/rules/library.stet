@@ -26,7 +26,7 @@ pub fn Occasion.id(self) -> Int { @photos[0].id }
 
 pub fn Occasion.span(self) -> Span { extent(@photos) }
 
-// The year that it's listed under, which for prints is the middle of their range.
+// The year at its middle, though some of its photos may be from another.
 pub fn Occasion.year(self) -> Int { calendar.date_of(@span().middle()).year }
 
 // By this time the occasion had surely begun, even if its dates are vague.
