@@ -3,12 +3,12 @@ import json
 import test_tabs { BrowserTab, css, open_tab }
 import ./album { Roll }
 import ./views/odd_roll { OddRoll, story_days }
-import ./views/tab_steps { headline, open_with_saved, photos_on }
+import ./views/tab_steps { headline, open_with_saved, photos_on, press_each, saved_notebook }
 
 with test_tabs
 
-fn saved(tab: BrowserTab) -> (List<Memory>, List<Text>, Set<Int>) {
-  notebook = json.decode<Notebook>(tab.stored(:local, "notebook") else "")
+fn saved_parts(tab: BrowserTab) -> (List<Memory>, List<Text>, Set<Int>) {
+  notebook = saved_notebook(tab)
   (notebook.memories, notebook.landmarks.values(), notebook.collection)
 }
 
@@ -23,26 +23,26 @@ test "each button changes its own part of the notebook, and leaves the other two
   (tab, hearts) = (open_with_saved(json.encode(start)), Set.of([5, 900]))
 
   tab.click("Start over")
-  expect saved(tab) == ([], ["the move", "the dog"], hearts)
+  expect saved_parts(tab) == ([], ["the move", "the dog"], hearts)
   tab.click("Undo")
   tab.click("Theo: not sure")
-  expect saved(tab) == ([winter, with_theo], ["the move", "the dog"], hearts)
+  expect saved_parts(tab) == ([winter, with_theo], ["the move", "the dog"], hearts)
   tab.click("Forget in winter")
-  expect saved(tab) == ([with_theo], ["the move", "the dog"], hearts)
+  expect saved_parts(tab) == ([with_theo], ["the move", "the dog"], hearts)
 
   tab.click("Rename the dog")
   tab.type("What does the family call it?", "the puppy")
   tab.click("Save landmark")
   tab.click("Rename the move")
   tab.click("Remove name")
-  expect saved(tab) == ([with_theo], ["the puppy"], hearts)
+  expect saved_parts(tab) == ([with_theo], ["the puppy"], hearts)
 
   tab.click("Search by this memory")
-  clues = saved(tab).0
-  expect clues.size == 3 and saved(tab) == (clues, ["the puppy"], hearts)
+  clues = saved_notebook(tab).memories
+  expect clues.size == 3 and saved_parts(tab) == (clues, ["the puppy"], hearts)
   tab.click("Collected (2)")
   tab.click("Put them all back")
-  expect saved(tab) == (clues, ["the puppy"], Set<Int>())
+  expect saved_parts(tab) == (clues, ["the puppy"], Set<Int>())
 }
 
 // The buttons that offer an Undo.
@@ -72,7 +72,7 @@ test "whatever any two buttons take away can all be brought back" with Roll = Od
     tab.press("enter")
   }
 
-  expect saved(tab) == (start.memories, [], start.collection)
+  expect saved_parts(tab) == (start.memories, [], start.collection)
 }
 
 // There are few topics, so that a clue is often taken back and given again.
@@ -96,25 +96,26 @@ test "Undo leaves what's been said since in any tab, over what was set aside" (t
     with Roll = OddRoll { roll: story_days(1) } {
   set_time_limit(120s)
   (tab, other) = (open_tab("/"), open_tab("/"))
-  for button in ["Summer", "Maya: not sure"] { tab.click(button) }
-  var set_aside = saved(tab).0, said = List<Memory>()
+  press_each(tab, ["Summer", "Maya: not sure"])
+  var set_aside = saved_notebook(tab).memories, said = List<Memory>()
   tab.click("Search by this memory")
 
   for Turn { press, is_in_other_tab } in turns {
     if not tab.is_visible(press.button) or tab.is_disabled(press.button) { continue }
-    before = saved(tab).0
+    before = saved_notebook(tab).memories
     if press.is_fresh_start {
       tab.click(press.button)
       set_aside = newer_over_older(said, set_aside)
       said.clear()
     } else {
       (if is_in_other_tab { other } else { tab }).click(press.button)
-      said = saved(tab).0.filter(memory => said.has(memory) or not before.has(memory))
+      said =
+        saved_notebook(tab).memories.filter(memory => said.has(memory) or not before.has(memory))
     }
   }
 
   tab.click("Undo")
-  expect Set.of(saved(tab).0) == Set.of(newer_over_older(said, set_aside))
+  expect Set.of(saved_notebook(tab).memories) == Set.of(newer_over_older(said, set_aside))
 }
 
 test "a saved notebook with two memories on one topic isn't used" {

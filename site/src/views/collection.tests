@@ -6,7 +6,8 @@ import ../rules/captions
 import ../rules/notebook { Notebook }
 import ./odd_roll { OddRoll, odd_photo }
 import ./tab_steps {
-  download, lines_for, open_photo, open_with_his_memory, open_with_saved, photos_on, sledding_at,
+  download, lines_for, open_photo, open_with_his_memory, open_with_saved, photos_on, press_each,
+  saved_notebook, sledding_at,
 }
 
 with test_tabs
@@ -60,7 +61,7 @@ test "a heart collects or puts back only its own photo" with Roll = OddRoll {} {
 test "the collection is in date order, with a print at the middle of its range" {
   tab = open_with_his_memory()
   tab.click("Collect {captions.photo_label(photos_on("2016-12-18")[0])}")
-  tab.click(css(".occasion:first-child .tile:first-child .heart"))
+  tab.click(first_heart_of_row(1))
   tab.click("Collected (2)")
   expect tab.texts(css(".collection small")) == ["About 2015–2017", "18 Dec 2016, 16:36:35"]
 }
@@ -69,7 +70,7 @@ test "a stack's heart shows a frame that was collected in the viewer, and puts i
   (tab, top, third) = (open_tab("/"), sledding_at("17:05:25"), sledding_at("17:05:29"))
   tab.click("Search by this memory")
   open_photo(tab, top)
-  for button in [css("#frame-{third.id}"), "Collect", "Close"] { tab.click(button) }
+  press_each(tab, [css("#frame-{third.id}"), "Collect", "Close"])
   lit_heart = css(".heart[aria-pressed=true]")
   expect tab.texts(lit_heart) == ["1"]
   expect tab.texts(css(".tile:has([aria-pressed=true]) .tag")) == ["7"]
@@ -89,10 +90,6 @@ fn open_with_collected(ids: [Int], has_maya: Bool) -> BrowserTab {
   open_with_saved(json.encode(notebook))
 }
 
-fn saved_collection(tab: BrowserTab) -> Set<Int> {
-  json.decode<Notebook>(tab.stored(:local, "notebook") else "").collection
-}
-
 fn each_part_of_burst() -> List<Int> { [1, 2, 3, 4].filter(_ => each(false, true)) }
 
 test "a stack's heart stands for whichever frames are collected, even hidden ones"
@@ -107,11 +104,11 @@ test "a stack's heart stands for whichever frames are collected, even hidden one
 
   tab.click(heart)
   if frames.is_empty() {
-    expect saved_collection(tab) == Set.of(elsewhere + [top])
+    expect saved_notebook(tab).collection == Set.of(elsewhere + [top])
   } else {
-    expect saved_collection(tab) == Set.of(elsewhere)
+    expect saved_notebook(tab).collection == Set.of(elsewhere)
     tab.click("Undo")
-    expect saved_collection(tab) == Set.of(elsewhere + frames)
+    expect saved_notebook(tab).collection == Set.of(elsewhere + frames)
   }
 }
 
@@ -146,7 +143,7 @@ test "a card has its earliest frame on top, and fits if any frame does" with Rol
   tab.click("Collect {captions.photo_label(odd_photo(earliest))}")
   expect tab.is_visible("Collected (0)")
   tab.click("Undo")
-  expect saved_collection(tab) == Set.of(frames)
+  expect saved_notebook(tab).collection == Set.of(frames)
 }
 
 fn messages(tab: BrowserTab) -> List<Text> { tab.texts(css(".toast > span")) }
@@ -169,7 +166,7 @@ test "seven cards put back in a row share one message, and one Undo" {
 
   wait(8s)
   expect messages(tab) == ["Put back 7 photos."] and tab.is_visible("Collected (3)")
-  for button in ["Likely photos", first_heart_of_row(11), "Undo"] { tab.click(button) }
+  press_each(tab, ["Likely photos", first_heart_of_row(11), "Undo"])
 
   tab.click("Collected (11)")
   tab.click(first_heart)
@@ -188,7 +185,7 @@ test "one message stands for just the photos put back since it came" with Roll =
   tab.click("Forget without Maya")
   var rng = random.new(each(0..4)), put_back = Set<Int>(), seconds_left = 0
   for _ in 0..60 {
-    before = saved_collection(tab)
+    before = saved_notebook(tab).collection
     match steps[rng.below(steps.size)] {
       :heart(id) => tab.click("Collect {captions.photo_label(odd_photo(id))}")
       :whole_occasion => tab.click("Collect the likely photos of 1 Jul 2015")
@@ -198,7 +195,7 @@ test "one message stands for just the photos put back since it came" with Roll =
       }
       :undo if seconds_left > 0 => {
         tab.click("Undo")
-        expect saved_collection(tab) == Set.of(before.keys() + put_back.keys())
+        expect saved_notebook(tab).collection == Set.of(before.keys() + put_back.keys())
         seconds_left = 0
       }
       :dismiss if seconds_left > 0 => {
@@ -210,7 +207,7 @@ test "one message stands for just the photos put back since it came" with Roll =
 
     if seconds_left <= 0 { put_back.clear() }
     for id in before {
-      if saved_collection(tab).has(id) { continue }
+      if saved_notebook(tab).collection.has(id) { continue }
       put_back.add(id)
       seconds_left = 10
     }
@@ -223,6 +220,6 @@ test "one message stands for just the photos put back since it came" with Roll =
 test "a fresh start's message stays apart from the one for photos put back" with Roll = OddRoll {} {
   tab = open_with_collected([5, 6], false)
   heart = css(".collection figure:first-child .heart")
-  for button in ["Collected (2)", heart, "Start over", heart] { tab.click(button) }
+  press_each(tab, ["Collected (2)", heart, "Start over", heart])
   expect messages(tab).sorted() == ["Put back 2 photos.", "Your earlier memories were set aside."]
 }

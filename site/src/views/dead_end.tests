@@ -2,14 +2,14 @@ import test_tabs { css, open_tab, role }
 import ../album { Roll }
 import ./odd_roll { OddRoll, odd_photo }
 import ./tab_steps {
-  headline, his_photos, is_in_window, open_photo, open_with_his_memory, photos_on,
+  headline, his_photos, is_in_window, open_and_press, open_photo, open_with_his_memory, photos_on,
+  press_each,
 }
 
 with test_tabs
 
 test "landmarks in the wrong order are named, and the season isn't blamed" {
-  tab = open_tab("/")
-  for answer in ["Winter", "Before the move", "After the dog arrived"] { tab.click(answer) }
+  tab = open_and_press(["Winter", "Before the move", "After the dog arrived"])
   expect tab.texts(css(".contradiction p"))
     == ["No date in this library is both “before the move” and “after the dog arrived”."]
   expect tab.texts(css(".clashing .phrase")) == ["before the move", "after the dog arrived"]
@@ -35,8 +35,7 @@ test "possible dates with no photos aren't called a contradiction" {
 }
 
 test "a memory that leaves no date by itself is named alone" with Roll = OddRoll {} {
-  tab = open_tab("/")
-  for answer in ["Winter", "After the dog arrived"] { tab.click(answer) }
+  tab = open_and_press(["Winter", "After the dog arrived"])
   expect tab.texts(css(".contradiction p"))
     == ["No date in this library is “after the dog arrived”."]
 }
@@ -46,7 +45,7 @@ test "three memories are all named when any two could be right" with Roll = OddR
   open_photo(tab, odd_photo(9))
   tab.click("Before this occasion")
   tab.click("Close")
-  for answer in ["Winter", "After the move"] { tab.click(answer) }
+  press_each(tab, ["Winter", "After the move"])
   named: List<Text> = ["before the prints of Jan–Nov 2016", "in winter", "after the move"]
   expect tab.texts(css(".contradiction p"))
     == ["No date in this library is “{named[0]}”, “{named[1]}” and “{named[2]}” all at once."]
@@ -55,10 +54,7 @@ test "three memories are all named when any two could be right" with Roll = OddR
 }
 
 test "separate contradictions are all named, each with its ways out" {
-  tab = open_tab("/")
-  for answer in ["Winter", "Around the move", "Before the dog arrived", "Biscuit: not sure"] {
-    tab.click(answer)
-  }
+  tab = open_and_press(["Winter", "Around the move", "Before the dog arrived", "Biscuit: not sure"])
 
   sentences: List<Text> = [
     "No date in this library is both “before the dog arrived” and “with Biscuit”.",
@@ -80,10 +76,7 @@ test "separate contradictions are all named, each with its ways out" {
 }
 
 test "a way out warns of a contradiction that shares a memory with the one that's named" {
-  tab = open_tab("/")
-  for answer in ["Winter", "Before the move", "After the dog arrived", "Biscuit: not sure"] {
-    tab.click(answer)
-  }
+  tab = open_and_press(["Winter", "Before the move", "After the dog arrived", "Biscuit: not sure"])
 
   expect tab.texts(css(".contradiction p"))
     == ["No date in this library is both “before the move” and “with Biscuit”."]
@@ -93,8 +86,7 @@ test "a way out warns of a contradiction that shares a memory with the one that'
 
 test "a way out that leaves dates but no photo isn't said to leave a contradiction"
     with Roll = OddRoll {} {
-  tab = open_tab("/")
-  for answer in ["Rose: not sure", "Dad: not sure", "Before the move"] { tab.click(answer) }
+  tab = open_and_press(["Rose: not sure", "Dad: not sure", "Before the move"])
   expect tab.texts(css(".contradiction button"))
     == ["Let go of “with Dad”", "Let go of “before the move”"]
   expect tab.texts(css(".contradiction li span")) == ["leaves 1 photo", "still leaves none"]
@@ -102,10 +94,7 @@ test "a way out that leaves dates but no photo isn't said to leave a contradicti
 
 test "a second contradiction is in sight with the first, in the viewer and behind it" {
   set_time_limit(120s)
-  tab = open_tab("/")
-  for button in ["Winter", "Around the move", "Biscuit: not sure", "Turning points"] {
-    tab.click(button)
-  }
+  tab = open_and_press(["Winter", "Around the move", "Biscuit: not sure", "Turning points"])
 
   tab.resize(360, 640)
   open_photo(tab, photos_on("2019-04-06")[0])
@@ -139,7 +128,7 @@ test "wherever a contradiction is made, it's named where the searcher is looking
     }
     :viewer => {
       open_photo(tab, odd_photo(11))
-      for button in ["What came before", "Around this occasion"] { tab.click(button) }
+      press_each(tab, ["What came before", "Around this occasion"])
     }
   }
 

@@ -1,5 +1,5 @@
 import test_tabs { css, open_tab, wait }
-import ./tab_steps { headline, his_photos, open_with_his_memory }
+import ./tab_steps { headline, his_photos, open_and_press, open_with_his_memory, press_each, tally }
 
 with test_tabs
 
@@ -8,7 +8,7 @@ test "undoing a fresh start brings back the earlier memories, beside any newer o
   tab = open_with_his_memory()
   tab.click("Start over")
   expect headline(tab) == "5,763 photos could be the one"
-  expect tab.texts(css("#tally")) == ["From 726 of 726 occasions, with 65 roughly dated prints"]
+  expect tally(tab) == "From 726 of 726 occasions, with 65 roughly dated prints"
   tab.click("Maya: not sure")
   tab.click("Undo")
   with_maya = his_photos().count(photo => photo.people.has(:maya))
@@ -16,10 +16,13 @@ test "undoing a fresh start brings back the earlier memories, beside any newer o
 }
 
 test "undoing a search by Dad's memory drops his clues, but not a second thought about one" {
-  tab = open_tab("/")
-  for button in ["Summer", "Before the move", "Search by this memory", "Around the move", "Undo"] {
-    tab.click(button)
-  }
+  tab = open_and_press([
+    "Summer",
+    "Before the move",
+    "Search by this memory",
+    "Around the move",
+    "Undo",
+  ])
 
   expect tab.texts(css(".phrase")) == ["around the move", "in summer"]
 }
@@ -34,30 +37,28 @@ test "undoing a fresh start keeps a memory that another tab has added since" {
 }
 
 test "a fresh start can still be undone after a search by Dad's memory" {
-  tab = open_tab("/")
-  for button in ["Summer", "Start over", "Search by this memory", "Undo"] { tab.click(button) }
+  tab = open_and_press(["Summer", "Start over", "Search by this memory", "Undo"])
   expect tab.texts(css(".phrase")) == ["in summer"]
 }
 
 test "a fresh start whose Undo has run out isn't undone with the next" {
-  tab = open_tab("/")
-  for button in ["Summer", "Start over"] { tab.click(button) }
+  tab = open_and_press(["Summer", "Start over"])
   wait(11s)
-  for button in ["Joe: not sure", "Start over", "Undo"] { tab.click(button) }
+  press_each(tab, ["Joe: not sure", "Start over", "Undo"])
   expect tab.texts(css(".phrase")) == ["with Joe"]
 }
 
 test "the tally counts only the occasions and prints that are left" {
   prints = his_photos().count(photo => photo.is_print())
-  expect open_with_his_memory().texts(css("#tally"))
-    == ["From 32 of 726 occasions, with {prints} roughly dated prints"]
+  expect tally(open_with_his_memory())
+    == "From 32 of 726 occasions, with {prints} roughly dated prints"
 }
 
 // The lanes and the headline. Each call has a browser of its own, so it's a first visit.
 fn after_undo(earlier: Str, since: [Text]) -> (List<Text>, Text) {
   tab = open_tab("/", browser: "{earlier} {since.join(" ")}")
-  for button in [earlier, "Search by this memory"] { tab.click(button) }
-  for button in since { tab.click(button) }
+  press_each(tab, [earlier, "Search by this memory"])
+  press_each(tab, since)
   tab.click("Undo")
   (tab.texts(css(".phrase")), headline(tab))
 }

@@ -3,7 +3,7 @@ import test_tabs { BrowserTab, css, open_tab }
 import ../album { Roll }
 import ../rules/memories { Memory }
 import ./odd_roll { OddRoll }
-import ./tab_steps { headline, his_photos, open_photo, photos_on }
+import ./tab_steps { headline, his_photos, open_and_press, open_photo, photos_on, press_each }
 
 with test_tabs
 
@@ -39,8 +39,7 @@ const first_memory = "“It was in winter, after the move and before the dog arr
 const way_back = "Back to Dad's first memory"
 
 test "Dad's first memory can be got back, and searched by again after a stray answer" {
-  tab = open_tab("/")
-  for button in ["Summer", "Try another memory"] { tab.click(button) }
+  tab = open_and_press(["Summer", "Try another memory"])
   tab.reload()
   tab.click(way_back)
   expect tab.is_visible(first_memory) and tab.texts(css(".phrase")) == ["in summer"]
@@ -48,7 +47,7 @@ test "Dad's first memory can be got back, and searched by again after a stray an
   tab.click("Search by this memory")
   expect headline(tab) == "264 photos could be the one"
   expect not tab.is_visible("Search by this memory")
-  for button in ["Biscuit: not sure", "Search by this memory"] { tab.click(button) }
+  press_each(tab, ["Biscuit: not sure", "Search by this memory"])
   expect headline(tab) == "264 photos could be the one"
 }
 
@@ -58,8 +57,7 @@ fn show_hunt(tab: BrowserTab, hunt: Hunt?) {
 
 test "every other hunt, found or not, and no hunt at all, has a way back to the first"
     with Roll = OddRoll {} {
-  tab = open_tab("/")
-  for button in ["Summer", "Collect the likely photos of 1 Jul 2015"] { tab.click(button) }
+  tab = open_and_press(["Summer", "Collect the likely photos of 1 Jul 2015"])
   notebook = tab.stored(:local, "notebook")
   clues: List<Memory> = [:seasons([:winter]), :landmark(10, :after), :landmark(12, :before)]
   first = Hunt { photo: 11, clues, is_found: each(false, true) }
@@ -76,8 +74,9 @@ test "every other hunt, found or not, and no hunt at all, has a way back to the 
 test "a search by the clues is offered unless they're just what's remembered"
     with Roll = OddRoll {} {
   tab = open_tab("/")
-  clues = ["Before the dog arrived", "Winter", "After the move"].filter(_ => each(false, true))
-  for clue in clues { tab.click(clue) }
+  buttons: List<Text> = ["Before the dog arrived", "Winter", "After the move"]
+  clues = buttons.filter(_ => each(false, true))
+  press_each(tab, clues)
   extra = each("", "Dad: not sure", "Biscuit: not sure")
   if extra != "" { tab.click(extra) }
 

@@ -2,7 +2,7 @@ import test_tabs { BrowserTab, css, open_blank_tab, open_tab, wait }
 import ../album { Roll }
 import ../rules/photos { Photo }
 import ./odd_roll { OddRoll, odd_photos }
-import ./tab_steps { headline, open_and_press, open_with_his_memory }
+import ./tab_steps { headline, open_and_press, open_with_his_memory, press_each }
 
 with test_tabs
 
@@ -66,7 +66,7 @@ test "a question with one possible answer is skipped, and a passed one is asked 
   answer(tab, "a snowman")
   tab.click("I can't say")
   expect shown(tab) == "Was it before or after this?"
-  for button in ["Show the 24 photos left", "Jog my memory"] { tab.click(button) }
+  press_each(tab, ["Show the 24 photos left", "Jog my memory"])
   expect shown(tab) == "How many are in it?|1|7 photos|2|8 photos|3|2 photos|4|6 photos|5+|1 photo"
 }
 

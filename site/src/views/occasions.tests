@@ -5,7 +5,7 @@ import ../rules/photos { Photo }
 import ../rules/samples { Steps, roll_of }
 import ./odd_roll { OddRoll, odd_photo, odd_photos, story_days }
 import ./tab_steps {
-  download, his_photos, is_in_window, lines_for, open_with_his_memory, photos_on,
+  download, his_photos, is_in_window, lines_for, open_with_his_memory, photos_on, press_each,
 }
 
 with test_tabs
@@ -64,7 +64,7 @@ test "each button that leads to the photos brings one into view" with Roll = Odd
   tab = open_tab("/")
   tab.resize(360, 640)
   tab.click("Search by this memory")
-  for button in each(ways) { tab.click(button) }
+  press_each(tab, each(ways))
   expect is_in_window(tab, css(".tile"), 640)
 }
 

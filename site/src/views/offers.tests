@@ -1,7 +1,9 @@
 import test_tabs { BrowserTab, css, open_tab }
 import ../album { Roll }
 import ./odd_roll { OddRoll }
-import ./tab_steps { headline, is_in_window, open_and_press, open_with_saved }
+import ./tab_steps {
+  headline, is_in_window, open_and_press, open_first_picture, open_with_saved, press_each, tally,
+}
 
 with test_tabs
 
@@ -33,7 +35,7 @@ test "an answer changes the other questions' counts, and not its own" {
 
   tab.click("a snowman")
   expect headline(tab) == "24 photos could be the one"
-  expect tab.texts(css("#tally")) == ["From 7 of 726 occasions, with 3 roughly dated prints"]
+  expect tally(tab) == "From 7 of 726 occasions, with 3 roughly dated prints"
   expect counts(tab, :things) == things and counts(tab, :headcounts) == in_photos([7, 8, 2, 6, 1])
   expect tab.texts(css(".offer[aria-pressed=true] .name")) == ["a snowman"]
 }
@@ -46,7 +48,7 @@ test "two figures and a snowman leave eight photos, and the first is Dad's" {
   expect tab.texts(css(".share")) == ["3 of 7 photos", "1 of 9 photos", "4 of 9 photos"]
   expect tab.count(css(".occasion:last-child .tile")) == 2
 
-  tab.click(css(".occasion:first-child .tile:first-child .picture"))
+  open_first_picture(tab)
   tab.click("Is this the one, Dad?")
   expect tab.texts(css(".taken")) == ["3 Feb 2018, 11:14:59"] and tab.is_visible("That's the one!")
   tab.click(css(".frame.dimmed[aria-label$='11:37:53']"))
@@ -74,7 +76,7 @@ test "a snowman contradicts summer, until a tent would do as well" {
   expect tab.texts(css(".contradiction li span")) == ["leaves 165 photos", "leaves 1,910 photos"]
   tab.click("a tent")
   expect tab.count(css(".dead-end")) == 0 and headline(tab) == "200 photos could be the one"
-  expect tab.texts(css("#tally")) == ["From 6 of 726 occasions"]
+  expect tally(tab) == "From 6 of 726 occasions"
 }
 
 test "the move is between the wedding flowers and the dog basket, so it contradicts them" {
@@ -94,13 +96,13 @@ test "prints with a ball could be from winter, but none with a picnic could" {
   tab = open_and_press(["Winter", "a ball"])
   expect headline(tab) == "5 photos could be the one"
   expect tab.texts(css(".occasion :is(.date, h3)")) == ["About 2014", "Prints taken at Rose's farm"]
-  tab.click(css(".tile:first-child .picture"))
+  open_first_picture(tab)
   for frame in 1..=5 {
     tab.click(css(".frames:nth-child({frame}) .frame"))
     expect tab.texts(css(".reason")) == ["This print fits if it's from Jan–Feb 2014 or Dec 2014."]
   }
 
-  for button in ["Close", "a picnic", "a ball"] { tab.click(button) }
+  press_each(tab, ["Close", "a picnic", "a ball"])
   expect tab.texts(css(".contradiction p"))
     == ["No date in this library is both “in winter” and “with a picnic”."]
 }
@@ -114,7 +116,7 @@ test "a dimmed choice can be pressed, and too few people is no contradiction" {
   expect tab.texts(css(".dead-end h3")) == ["The dates are possible, but no photo fits"]
   expect tab.texts(css(".dead-end li:last-child > *"))
     == ["Let go of “with 2 in it”", "leaves 1,192 photos"]
-  for button in ["Start over", "Biscuit: not sure", "1 in it"] { tab.click(button) }
+  press_each(tab, ["Start over", "Biscuit: not sure", "1 in it"])
   expect headline(tab) == "85 photos could be the one"
 }
 

@@ -4,7 +4,9 @@ import ../album { Roll }
 import ../rules/notebook { Notebook }
 import ../rules/photos { Subject }
 import ./odd_roll { OddRoll }
-import ./tab_steps { his_photos, is_in_window, open_with_saved }
+import ./tab_steps {
+  his_answers, his_photos, is_in_window, open_and_press, open_with_saved, press_each,
+}
 
 test "on a phone the questions are in a sheet, and nothing runs off the side" with test_tabs {
   set_time_limit(120s)
@@ -12,7 +14,7 @@ test "on a phone the questions are in a sheet, and nothing runs off the side" wi
   tab.resize(360, 740)
   expect not tab.is_visible("Winter")
   tab.click("What do you remember?")
-  for answer in ["Winter", "After the move", "Before the dog arrived"] { tab.click(answer) }
+  press_each(tab, his_answers)
   tab.click("Show {his_photos().size} photos")
   expect not tab.is_visible("Winter") and not tab.overflows_horizontally(css("html"))
   expect is_in_window(tab, css(".occasion:first-child .tile:first-child"), 740)
@@ -22,9 +24,7 @@ test "asking why nothing fits shows why" with test_tabs {
   set_time_limit(120s)
   tab = open_tab("/")
   tab.resize(360, 740)
-  for button in ["Search by this memory", "What do you remember?", "Biscuit: not sure"] {
-    tab.click(button)
-  }
+  press_each(tab, ["Search by this memory", "What do you remember?", "Biscuit: not sure"])
 
   tab.click("See why nothing fits")
   expect is_in_window(tab, css(".contradiction"), 740)
@@ -32,7 +32,7 @@ test "asking why nothing fits shows why" with test_tabs {
 
   tab.scroll_by(css(".contradiction"), 0.0, -2000.0)
   expect not is_in_window(tab, css(".contradiction"), 740)
-  for button in ["What do you remember?", "See why nothing fits"] { tab.click(button) }
+  press_each(tab, ["What do you remember?", "See why nothing fits"])
   expect is_in_window(tab, css(".contradiction"), 740)
 }
 
@@ -49,8 +49,7 @@ fn are_questions_above_button(tab: BrowserTab) -> Bool {
 
 test "the sheet's button doesn't cover the last question" with test_tabs {
   set_time_limit(120s)
-  tab = open_tab("/")
-  for button in ["Search by this memory", "Name the occasion of 18 Dec 2016"] { tab.click(button) }
+  tab = open_and_press(["Search by this memory", "Name the occasion of 18 Dec 2016"])
   tab.type("What does the family call it?", "the sledding")
   tab.click("Save landmark")
   tab.resize(390, 800)
@@ -88,13 +87,13 @@ test "the questions about the picture are in the sheet, and fit across it" with 
   set_time_limit(120s)
   tab = open_tab("/")
   tab.resize(320, 568)
-  for button in ["Search by this memory", "What do you remember?"] { tab.click(button) }
-  for answer in ["a snowman", "2 in it", "outdoors"] { tab.click(answer) }
+  press_each(tab, ["Search by this memory", "What do you remember?"])
+  press_each(tab, ["a snowman", "2 in it", "outdoors"])
   expect not tab.overflows_horizontally(css(".answers"))
   tab.click("Show 8 photos")
   expect not tab.overflows_horizontally(css("html"))
 
-  for button in ["What do you remember?", "Morning"] { tab.click(button) }
+  press_each(tab, ["What do you remember?", "Morning"])
   expect not tab.overflows_horizontally(css(".answers"))
   expect tab.texts(css(".done")) == ["Show 6 photos"]
 }
@@ -102,8 +101,7 @@ test "the questions about the picture are in the sheet, and fit across it" with 
 test "an Undo message is clear of the button that opens the sheet, and of the sheet's own"
     with test_tabs, Roll = OddRoll {} {
   set_time_limit(120s)
-  tab = open_tab("/")
-  for button in ["Winter", "Start over"] { tab.click(button) }
+  tab = open_and_press(["Winter", "Start over"])
   for (width, height) in [(390, 800), (320, 568), (800, 360)] {
     tab.resize(width, height)
     for button in [css(".opener"), css(".done")] {

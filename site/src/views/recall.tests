@@ -1,6 +1,6 @@
-import test_tabs { css, open_tab, role }
+import test_tabs { open_tab, role }
 import ../family/camera
-import ./tab_steps { days_of, headline, his_photos, open_with_his_memory }
+import ./tab_steps { days_of, headline, his_answers, his_photos, open_with_his_memory, press_each }
 
 with test_tabs
 
@@ -10,7 +10,7 @@ test "winter, after the move and before the dog leaves the photos that it should
   expect headline(tab) == "{his_photos().size} photos could be the one"
   tab.reload()
   expect headline(tab) == "{his_photos().size} photos could be the one"
-  for answer in ["Winter", "After the move", "Before the dog arrived"] { tab.click(answer) }
+  press_each(tab, his_answers)
   expect headline(tab) == "5,763 photos could be the one"
 }
 

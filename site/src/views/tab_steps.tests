@@ -1,23 +1,28 @@
 // Steps and answers that the page tests share.
+import json
 import test_tabs { BrowserTab, css, open_blank_tab, open_tab }
 import time { Date }
 import ../family/camera
 import ../family/story
 import ../rules/calendar
 import ../rules/captions
+import ../rules/notebook { Notebook }
 import ../rules/photos { Photo }
 
-pub fn open_with_his_memory() -> BrowserTab {
-  tab = open_tab("/")
-  for answer in ["Winter", "After the move", "Before the dog arrived"] { tab.click(answer) }
-  tab
+// The buttons that say what the father remembers.
+pub const his_answers: List<Text> = ["Winter", "After the move", "Before the dog arrived"]
+
+pub fn press_each(tab: BrowserTab, buttons: [Text]) {
+  for button in buttons { tab.click(button) }
 }
 
 pub fn open_and_press(buttons: [Text]) -> BrowserTab {
   tab = open_tab("/")
-  for button in buttons { tab.click(button) }
+  press_each(tab, buttons)
   tab
 }
+
+pub fn open_with_his_memory() -> BrowserTab { open_and_press(his_answers) }
 
 pub fn open_with_saved(text: Str) -> BrowserTab {
   tab = open_blank_tab()
@@ -26,7 +31,13 @@ pub fn open_with_saved(text: Str) -> BrowserTab {
   tab
 }
 
+pub fn saved_notebook(tab: BrowserTab) -> Notebook {
+  json.decode<Notebook>(tab.stored(:local, "notebook") else "")
+}
+
 pub fn headline(tab: BrowserTab) -> Text { tab.texts(css("#headline")).join("") }
+
+pub fn tally(tab: BrowserTab) -> Text { tab.texts(css("#tally")).join("") }
 
 pub fn days_of(photo: Photo) -> List<Date> {
   calendar.date_of(photo.taken.first).through(calendar.date_of(photo.taken.last))
@@ -52,6 +63,10 @@ pub fn sledding_at(time: Str) -> Photo {
 }
 
 pub fn open_photo(tab: BrowserTab, photo: Photo) { tab.click("Open {captions.photo_label(photo)}") }
+
+pub fn open_first_picture(tab: BrowserTab) {
+  tab.click(css(".occasion:first-child .tile:first-child .picture"))
+}
 
 pub fn download(tab: BrowserTab) -> Text {
   tab.click("Download the list")

@@ -7,15 +7,13 @@ import ../rules/day_parts { DayPart }
 import ../rules/library { Library }
 import ../rules/search { Search }
 import ./odd_roll { OddRoll }
-import ./tab_steps { headline, open_and_press }
+import ./tab_steps { headline, open_and_press, open_first_picture, tally }
 
 with test_tabs
 
 fn last_lane(tab: BrowserTab) -> List<Text> {
   tab.texts(css(".lane:last-child :is(.phrase, .left)"))
 }
-
-fn tally(tab: BrowserTab) -> Text { tab.texts(css("#tally")).join("") }
 
 test "the question follows indoors or outdoors, and has three buttons with no counts" {
   tab = open_tab("/")
@@ -31,7 +29,7 @@ test "the morning ends at noon, and is named when it rules a photo out" {
   expect tab.texts(css(".occasion :is(.date, .share)"))
     == ["3 Feb 2018", "2 of 7 photos", "23 Dec 2018", "4 of 9 photos"]
 
-  tab.click(css(".occasion:first-child .tile:first-child .picture"))
+  open_first_picture(tab)
   tab.click(css(".frame.dimmed[aria-label$='12:10:40']"))
   expect tab.texts(css(".reason")) == ["This wasn't taken “in the morning”."]
   tab.click(css(".frame.dimmed[aria-label$='11:59:39']"))
@@ -74,7 +72,7 @@ test "the evening begins at five" {
   set_time_limit(120s)
   tab = open_and_press(["After the dog arrived", "a snowman", "Evening"])
   expect headline(tab) == "11 photos could be the one" and tally(tab) == "From 3 of 726 occasions"
-  tab.click(css(".occasion:first-child .tile:first-child .picture"))
+  open_first_picture(tab)
   expect tab.texts(css(".taken")) == ["20 Dec 2020, 17:00:02"]
   tab.click(css(".frame.dimmed[aria-label$='16:48:00']"))
   expect tab.texts(css(".reason")) == ["This wasn't taken “in the evening”."]
@@ -120,7 +118,7 @@ test "a print stays in at any time of day, and the viewer says what it would tak
   set_time_limit(120s)
   tab = open_and_press(["Winter", "a ball", "Morning"])
   expect headline(tab) == "5 photos could be the one"
-  tab.click(css(".tile:first-child .picture"))
+  open_first_picture(tab)
   expect tab.texts(css(".reason"))
     == ["This print fits if it's from Jan–Feb 2014 or Dec 2014, in the morning."]
 }

@@ -2,7 +2,10 @@ import test_tabs { BrowserTab, css, open_tab }
 import ../album { Roll }
 import ../rules/captions
 import ./odd_roll { OddRoll, odd_photo }
-import ./tab_steps { open_photo, open_with_his_memory, photos_on, sledding_at }
+import ./tab_steps {
+  open_and_press, open_first_picture, open_photo, open_with_his_memory, photos_on, press_each,
+  sledding_at,
+}
 
 with test_tabs
 
@@ -57,14 +60,14 @@ fn neighbor_dates(tab: BrowserTab) -> List<Text> {
 
 test "what came before and after a print lies outside its range" {
   tab = open_tab("/")
-  tab.click(css(".occasion:first-child .tile:first-child .picture"))
+  open_first_picture(tab)
   expect tab.texts(css(".taken")) == ["About 2005–2006"]
   expect neighbor_dates(tab) == ["", "5 Jan 2008"]
   tab.click("What came after")
   expect tab.texts(css(".neighbor b")) == ["What came after"]
 
-  for button in ["Close", "Search by this memory"] { tab.click(button) }
-  tab.click(css(".occasion:first-child .tile:first-child .picture"))
+  press_each(tab, ["Close", "Search by this memory"])
+  open_first_picture(tab)
   expect tab.texts(css(".taken")) == ["About 2015–2017"]
   expect neighbor_dates(tab) == ["28 Dec 2014", "14 Jan 2018"]
 }
@@ -81,15 +84,14 @@ test "prints aren't offered as what came before or after" {
 
 test "a print says which parts of its range keep it in" {
   tab = open_with_his_memory()
-  tab.click(css(".occasion:first-child .tile:first-child .picture"))
+  open_first_picture(tab)
   expect tab.texts(css(".reason"))
     == ["This print fits if it's from Dec 2016 – Feb 2017 or Dec 2017."]
 }
 
 test "each frame of a burst has its own verdict, naming all that's against it"
     with Roll = OddRoll {} {
-  tab = open_tab("/")
-  for answer in ["Maya: not sure", "Summer", "Theo: not sure"] { tab.click(answer) }
+  tab = open_and_press(["Maya: not sure", "Summer", "Theo: not sure"])
   open_photo(tab, odd_photo(4))
   expect tab.texts(css(".reason:not(.out)")) == ["This fits everything you remember."]
   expect tab.count(css(".burst .frame")) == 4
@@ -141,7 +143,7 @@ test "however another photo is reached, it's whole unless it's in the stack that
   // Photos 1 to 4 are a burst, and 5 and 6 are the rest of their occasion.
   for from in 1..=5 {
     open_photo(tab, odd_photo(1))
-    for button in [css("#frame-{from}"), "Zoom in"] { tab.click(button) }
+    press_each(tab, [css("#frame-{from}"), "Zoom in"])
     match way {
       :filmstrip => tab.click(css("#frame-{from + 1}"))
       :arrow_key => tab.press_in("Collect", "right")
