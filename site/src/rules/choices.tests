@@ -60,7 +60,7 @@ fn library_of(shots: Shots, drift: Hours = 0) -> Library {
   Library(roll)
 }
 
-// The model: the ticket's words, worked out by the day or the hour. An empty list is no answer.
+// The model: README.md's rules, worked out by the day or the hour. An empty list is no answer.
 data Said {
   seasons: List<Season>,
   toys: List<Toy>,

@@ -1,4 +1,8 @@
+import ../family/camera
+import ./captions
+import ./library { Library }
 import ./samples { at, range }
+import ./search { Search }
 
 test "each part runs from its first second to its last, and the evening runs past midnight" {
   date = each("2018-02-03", "1969-12-31")
@@ -51,5 +55,20 @@ test "trimming agrees with going an hour at a time" (
   } else {
     expect trim([span], parts)
       == [Span { first: fitting[0].first, last: fitting[fitting.size - 1].last }]
+  }
+}
+
+table is_during(part: DayPart, clock: Str) -> Bool {
+  :morning   | _ => "05:00:00" <= clock <= "11:59:59"
+  :afternoon | _ => "12:00:00" <= clock <= "16:59:59"
+  :evening   | _ => clock >= "17:00:00" or clock <= "04:59:59"
+}
+
+test "each of the family's photos goes by the time that the viewer shows, if it shows one" {
+  (library, part) = (Library(camera.all_photos()), each(DayPart.all))
+  search = Search(library, [:day_parts([part])])
+  for photo in library.photos {
+    (_, clock) = captions.photo_date(photo).cut_text(", ")
+    expect search.keeps(photo) == if clock is some(shown) { is_during(part, shown) } else { true }
   }
 }

@@ -3,7 +3,7 @@ import ../album { Roll }
 import ./odd_roll { OddRoll, odd_photo }
 import ./tab_steps {
   headline, his_photos, is_in_window, open_and_press, open_photo, open_with_his_memory, photos_on,
-  press_each,
+  press_each, tally,
 }
 
 with test_tabs
@@ -136,4 +136,43 @@ test "wherever a contradiction is made, it's named where the searcher is looking
   top_layer = if tab.count(css("dialog")) > 0 { "dialog" } else { "main" }
   sentence = css("{top_layer} p", showing: "No date in this library is both")
   expect tab.is_visible(sentence) and is_in_window(tab, sentence, height)
+}
+
+test "a snowman contradicts summer, until a tent would do as well" {
+  tab = open_and_press(["Summer", "a snowman"])
+  expect tab.texts(css(".contradiction p"))
+    == ["No date in this library is both “in summer” and “with a snowman”."]
+  expect tab.texts(css(".contradiction li span")) == ["leaves 165 photos", "leaves 1,910 photos"]
+  tab.click("a tent")
+  expect tab.count(css(".dead-end")) == 0 and headline(tab) == "200 photos could be the one"
+  expect tally(tab) == "From 6 of 726 occasions"
+}
+
+test "the move is between the wedding flowers and the dog basket, so it contradicts them" {
+  tab = open_and_press(["Around the move", "a dog basket", "wedding flowers"])
+
+  // From January 2005, 14 June 2008 is 41.5 months on, and 6 April 2019 is 171.2.
+  band = ".lane:last-child .band"
+  expect tab.count(css(band)) == 2 and tab.count(css("{band}[width='0.3']")) == 2
+  expect tab.attribute(css("{band}:first-child"), "x") == "41.5"
+  expect tab.attribute(css("{band}:last-child"), "x") == "171.2"
+  expect tab.texts(css(".clashing .phrase"))
+    == ["around the move", "with a dog basket or wedding flowers"]
+  expect tab.texts(css(".contradiction li span")) == ["leaves 49 photos", "leaves 141 photos"]
+}
+
+test "a time that no photo fits is offered as a way out" {
+  tab = open_and_press(["pumpkins", "Morning"])
+  expect tab.texts(css(".dead-end h3")) == ["The dates are possible, but no photo fits"]
+  expect tab.texts(css(".dead-end li:last-child > *"))
+    == ["Let go of “in the morning”", "leaves 72 photos"]
+  tab.click("Let go of “in the morning”")
+  expect headline(tab) == "72 photos could be the one"
+}
+
+test "a time contradicts a thing that was only ever seen at other hours" {
+  tab = open_and_press(["wedding flowers", "Morning"])
+  expect tab.texts(css(".contradiction p"))
+    == ["No date in this library is both “with wedding flowers” and “in the morning”."]
+  expect tab.texts(css(".contradiction li:last-child span")) == ["leaves 30 photos"]
 }

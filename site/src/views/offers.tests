@@ -69,29 +69,6 @@ test "several choices are one memory, which is saved, set aside and brought back
   expect headline(tab) == "34 photos could be the one"
 }
 
-test "a snowman contradicts summer, until a tent would do as well" {
-  tab = open_and_press(["Summer", "a snowman"])
-  expect tab.texts(css(".contradiction p"))
-    == ["No date in this library is both “in summer” and “with a snowman”."]
-  expect tab.texts(css(".contradiction li span")) == ["leaves 165 photos", "leaves 1,910 photos"]
-  tab.click("a tent")
-  expect tab.count(css(".dead-end")) == 0 and headline(tab) == "200 photos could be the one"
-  expect tally(tab) == "From 6 of 726 occasions"
-}
-
-test "the move is between the wedding flowers and the dog basket, so it contradicts them" {
-  tab = open_and_press(["Around the move", "a dog basket", "wedding flowers"])
-
-  // From January 2005, 14 June 2008 is 41.5 months on, and 6 April 2019 is 171.2.
-  band = ".lane:last-child .band"
-  expect tab.count(css(band)) == 2 and tab.count(css("{band}[width='0.3']")) == 2
-  expect tab.attribute(css("{band}:first-child"), "x") == "41.5"
-  expect tab.attribute(css("{band}:last-child"), "x") == "171.2"
-  expect tab.texts(css(".clashing .phrase"))
-    == ["around the move", "with a dog basket or wedding flowers"]
-  expect tab.texts(css(".contradiction li span")) == ["leaves 49 photos", "leaves 141 photos"]
-}
-
 test "prints with a ball could be from winter, but none with a picnic could" {
   tab = open_and_press(["Winter", "a ball"])
   expect headline(tab) == "5 photos could be the one"

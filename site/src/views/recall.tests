@@ -1,6 +1,11 @@
-import test_tabs { open_tab, role }
+import test_tabs { css, open_tab, role }
+import ../album { Roll }
 import ../family/camera
-import ./tab_steps { days_of, headline, his_answers, his_photos, open_with_his_memory, press_each }
+import ./odd_roll { OddRoll }
+import ./tab_steps {
+  days_of, headline, his_answers, his_photos, last_lane, open_and_press, open_first_picture,
+  open_with_his_memory, press_each, tally,
+}
 
 with test_tabs
 
@@ -60,4 +65,74 @@ test "two tabs add to the same memories" {
   second.click("After the move")
   first.click("Before the dog arrived")
   expect headline(second) == "{his_photos().size} photos could be the one"
+}
+
+test "the time of day follows indoors or outdoors, and has three buttons with no counts" {
+  tab = open_tab("/")
+  expect tab.texts(css("aside h2"))[5..]
+    == ["Indoors or outdoors?", "What time of day?", "Where might it be?"]
+  expect tab.texts(css(".day-parts button")) == ["Morning", "Afternoon", "Evening"]
+}
+
+test "the morning ends at noon, and is named when it rules a photo out" {
+  set_time_limit(120s)
+  tab = open_and_press(["Search by this memory", "a snowman", "2 in it", "Morning"])
+  expect last_lane(tab) == ["in the morning", "6 left"]
+  expect tab.texts(css(".occasion :is(.date, .share)"))
+    == ["3 Feb 2018", "2 of 7 photos", "23 Dec 2018", "4 of 9 photos"]
+
+  open_first_picture(tab)
+  tab.click(css(".frame.dimmed[aria-label$='12:10:40']"))
+  expect tab.texts(css(".reason")) == ["This wasn't taken “in the morning”."]
+  tab.click(css(".frame.dimmed[aria-label$='11:59:39']"))
+  expect tab.texts(css(".reason")) == ["This wasn't taken “with 2 in it”."]
+}
+
+test "pressing the afternoon again takes it back" {
+  set_time_limit(120s)
+  tab = open_and_press(["Search by this memory", "a snowman", "2 in it", "Afternoon"])
+  expect last_lane(tab) == ["in the afternoon", "2 left"]
+  for taken in ["3 Feb 2018, 12:10:40", "15 Dec 2018, 16:45:31"] {
+    expect tab.count(css(".tile .picture[aria-label$='{taken}']")) == 1
+  }
+
+  expect tab.texts(css(".day-parts [aria-pressed=true]")) == ["Afternoon"]
+  tab.click("Afternoon")
+  expect last_lane(tab) == ["with 2 in it", "8 left"]
+  expect tab.count(css(".day-parts [aria-pressed=true]")) == 0
+}
+
+test "several times are one memory, which is saved, set aside and brought back" {
+  set_time_limit(120s)
+  tab = open_and_press(["a tent", "Evening"])
+  expect headline(tab) == "67 photos could be the one" and tally(tab) == "From 6 of 726 occasions"
+  tab.click("Morning")
+  expect last_lane(tab) == ["in the morning or evening", "101 left"]
+  expect tab.texts(css(".offers-headcounts small"))
+    == ["17 photos", "26 photos", "26 photos", "27 photos", "5 photos"]
+  tab.reload()
+  expect headline(tab) == "101 photos could be the one"
+  tab.click("Start over")
+  expect headline(tab) == "5,763 photos could be the one"
+  tab.click("Undo")
+  expect headline(tab) == "101 photos could be the one"
+  tab.click("Afternoon")
+  expect last_lane(tab) == ["in the morning, afternoon or evening", "200 left"]
+}
+
+test "the evening begins at five" {
+  set_time_limit(120s)
+  tab = open_and_press(["After the dog arrived", "a snowman", "Evening"])
+  expect headline(tab) == "11 photos could be the one" and tally(tab) == "From 3 of 726 occasions"
+  open_first_picture(tab)
+  expect tab.texts(css(".taken")) == ["20 Dec 2020, 17:00:02"]
+  tab.click(css(".frame.dimmed[aria-label$='16:48:00']"))
+  expect tab.texts(css(".reason")) == ["This wasn't taken “in the evening”."]
+}
+
+test "two tabs add to the same time of day" with Roll = OddRoll {} {
+  (first, second) = (open_tab("/"), open_tab("/"))
+  first.click("Evening")
+  second.click("Morning")
+  expect last_lane(first) == ["in the morning or evening", "9 left"]
 }

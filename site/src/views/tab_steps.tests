@@ -39,6 +39,11 @@ pub fn headline(tab: BrowserTab) -> Text { tab.texts(css("#headline")).join("") 
 
 pub fn tally(tab: BrowserTab) -> Text { tab.texts(css("#tally")).join("") }
 
+// The last lane's phrase and count.
+pub fn last_lane(tab: BrowserTab) -> List<Text> {
+  tab.texts(css(".lane:last-child :is(.phrase, .left)"))
+}
+
 pub fn days_of(photo: Photo) -> List<Date> {
   calendar.date_of(photo.taken.first).through(calendar.date_of(photo.taken.last))
 }

@@ -2,7 +2,7 @@ import test_tabs { BrowserTab, css, open_tab }
 import ../family/camera
 import ../family/story
 import ./tab_steps {
-  days_of, headline, his_photos, is_winter, open_and_press, open_with_his_memory,
+  days_of, headline, his_photos, is_winter, open_and_press, open_with_his_memory, tally,
 }
 
 with test_tabs
@@ -102,4 +102,16 @@ test "a landmark's flag stands where its lane begins, within its year" {
     (tab.bounding_box(css(".flag", text: "the move")).x, tab.bounding_box("Go to 2016"))
   expect (pole - tab.bounding_box(css(".track .band")).x).abs() < 1.0
   expect year.x < pole < year.x + year.width
+}
+
+test "the evening runs past midnight, and its lane is one band over every date" {
+  tab = open_and_press(["fireworks", "Evening"])
+  expect tab.texts(css(".lane .left")) == ["82 left", "82 left"]
+  expect tally(tab) == "From 19 of 726 occasions"
+
+  band = css(".lane:last-child .band")
+  expect tab.count(band) == 1
+  place = (tab.attribute(band, "x"), tab.attribute(band, "width"))
+  tab.click("outdoors")
+  expect place == (tab.attribute(band, "x"), tab.attribute(band, "width"))
 }

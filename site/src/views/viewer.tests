@@ -3,8 +3,8 @@ import ../album { Roll }
 import ../rules/captions
 import ./odd_roll { OddRoll, odd_photo }
 import ./tab_steps {
-  open_and_press, open_first_picture, open_photo, open_with_his_memory, photos_on, press_each,
-  sledding_at,
+  headline, open_and_press, open_first_picture, open_photo, open_with_his_memory, photos_on,
+  press_each, sledding_at,
 }
 
 with test_tabs
@@ -158,4 +158,13 @@ test "however another photo is reached, it's whole unless it's in the stack that
     expect magnification(tab) == if stays_in_stack { "2.0" } else { "1.0" }
     tab.click("Close")
   }
+}
+
+test "a print stays in at any time of day, and the viewer says what it would take" {
+  set_time_limit(120s)
+  tab = open_and_press(["Winter", "a ball", "Morning"])
+  expect headline(tab) == "5 photos could be the one"
+  open_first_picture(tab)
+  expect tab.texts(css(".reason"))
+    == ["This print fits if it's from Jan–Feb 2014 or Dec 2014, in the morning."]
 }
