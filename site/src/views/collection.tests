@@ -6,8 +6,8 @@ import ../rules/captions
 import ../rules/notebook { Notebook }
 import ./odd_roll { OddRoll, odd_photo }
 import ./tab_steps {
-  download, lines_for, open_photo, open_with_his_memory, open_with_saved, photos_on, press_each,
-  saved_notebook, sledding_at,
+  download, lines_for, open_and_press, open_photo, open_with_his_memory, open_with_saved, photos_on,
+  press_each, saved_notebook, sledding_at,
 }
 
 with test_tabs
@@ -33,6 +33,18 @@ test "collecting an occasion takes its likely photos, each of them once" {
   tab.click("Collect the likely photos of 18 Dec 2016")
   tab.click("Collected ({likely.size})")
   expect download(tab) == lines_for(likely)
+}
+
+test "an occasion's button puts back only its likely photos" {
+  set_time_limit(120s)
+  button = "Collect the likely photos of 18 Dec 2016"
+  tab = open_and_press(["Search by this memory", button, "Theo: not sure"])
+  expect tab.texts(button) == ["Collected"]
+  tab.click(button)
+  expect messages(tab) == ["Put back 4 photos."] and tab.texts(button) == ["Collect 4"]
+  expect tab.is_visible("Collected (11)")
+  tab.click("Undo")
+  expect tab.is_visible("Collected (15)")
 }
 
 test "putting everything back can be undone, without losing what was collected since" {

@@ -73,6 +73,11 @@ test "undoing a search keeps an answer given since, even if it's the same as a c
     == (["in winter"], "1,502 photos could be the one")
 }
 
+test "undoing a search keeps an answer that was changed, and changed back" {
+  expect after_undo("Summer", ["Spring", "Spring"])
+    == (["in winter"], "1,502 photos could be the one")
+}
+
 test "undoing a search brings back what it set aside, even if its clue has been forgotten" {
   set_time_limit(120s)
   expect after_undo("Maya: not sure", []) == (["with Maya"], "2,981 photos could be the one")

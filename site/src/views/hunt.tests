@@ -3,7 +3,9 @@ import test_tabs { BrowserTab, css, open_tab }
 import ../album { Roll }
 import ../rules/memories { Memory }
 import ./odd_roll { OddRoll }
-import ./tab_steps { headline, his_photos, open_and_press, open_photo, photos_on, press_each }
+import ./tab_steps {
+  headline, his_photos, open_and_press, open_first_picture, open_photo, photos_on, press_each,
+}
 
 with test_tabs
 
@@ -22,6 +24,17 @@ test "the father finds his picture" {
   expect tab.texts(css(".reply")) == ["That's the one!"]
   tab.reload()
   expect tab.is_visible("Maya and Theo in the Alder Road garden, on 3 Feb 2018.")
+}
+
+test "his reply is for one photo, and he can be asked again about the next" {
+  tab = open_and_press(["Search by this memory"])
+  open_first_picture(tab)
+  expect tab.texts(css(".taken")) == ["About 2015–2017"]
+  tab.click("Is this the one, Dad?")
+  expect tab.texts(css(".reply")) == ["No, it's from some other occasion."]
+  tab.click("What came after")
+  expect tab.texts(css(".taken")) == ["14 Jan 2018, 11:43:28"]
+  expect tab.count(css(".reply")) == 0 and tab.is_visible("Is this the one, Dad?")
 }
 
 test "a hunt stays put away until another is asked for, whose clues replace the memories" {

@@ -70,6 +70,20 @@ test "a question with one possible answer is skipped, and a passed one is asked 
   expect shown(tab) == "How many are in it?|1|7 photos|2|8 photos|3|2 photos|4|6 photos|5+|1 photo"
 }
 
+test "an occasion that was passed is asked about next time" {
+  set_time_limit(120s)
+  tab = open_and_press(["Jog my memory"])
+  for _ in 0..5 {
+    tab.click("I can't say")
+    wait(1s)
+  }
+
+  expect tab.texts(css(".jog hgroup p")) == ["27 Sep 2014"]
+  tab.click("Show the 5,763 photos left")
+  jog_to_before_or_after(tab)
+  expect tab.texts(css(".jog h3")) == ["the move"]
+}
+
 test "a question that was answered beside the page isn't asked again" {
   tab = open_and_press(["Search by this memory", "1 in it", "2 in it", "Jog my memory"])
   tab.click("I can't say")

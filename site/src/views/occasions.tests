@@ -5,7 +5,8 @@ import ../rules/photos { Photo }
 import ../rules/samples { Steps, roll_of }
 import ./odd_roll { OddRoll, odd_photo, odd_photos, story_days }
 import ./tab_steps {
-  download, his_photos, is_in_window, lines_for, open_with_his_memory, photos_on, press_each,
+  download, his_photos, is_in_window, lines_for, open_and_press, open_with_his_memory, photos_on,
+  press_each,
 }
 
 with test_tabs
@@ -18,6 +19,16 @@ test "the occasions are shown oldest first, a page at a time" {
   expect tab.is_visible("Occasions 16–30 of 726") and tab.count(css(".occasion")) == 15
   tab.click("Earlier")
   expect tab.is_visible("Occasions 1–15 of 726")
+}
+
+test "the last page can be short, and Earlier goes back a whole page from a year" {
+  set_time_limit(120s)
+  tab = open_and_press(["Search by this memory", "Later", "Later"])
+  expect tab.is_visible("Occasions 31–32 of 32") and tab.is_disabled("Later")
+  tab.click("Go to 2018")
+  expect tab.is_visible("Occasions 20–32 of 32")
+  tab.click("Earlier")
+  expect tab.is_visible("Occasions 5–19 of 32")
 }
 
 test "the pages between them show every likely photo, in a stack or by itself" {

@@ -2,7 +2,8 @@ import test_tabs { BrowserTab, css, open_tab }
 import ../album { Roll }
 import ./odd_roll { OddRoll }
 import ./tab_steps {
-  headline, is_in_window, open_and_press, open_first_picture, open_with_saved, press_each, tally,
+  headline, is_in_window, lanes, open_and_press, open_first_picture, open_with_saved, press_each,
+  tally,
 }
 
 with test_tabs
@@ -104,7 +105,7 @@ test "new-baby balloons keep the photos that a new baby did, even in an older no
     open_with_saved(`{"memories":[{"things":["cradle"]}],"landmarks":[],"collection":[]}`)
   }
 
-  expect tab.texts(css(".lane :is(.phrase, .left)")) == ["with new-baby balloons", "9 left"]
+  expect lanes(tab) == ["with new-baby balloons", "9 left"]
   expect tab.texts(css(".occasion h3"))
     == ["New baby at the Canal Street flat", "New baby at the Canal Street flat"]
   expect tab.count(css(".offer[aria-pressed=true] .emblem [data-subject=cradle] ellipse")) == 3

@@ -1,9 +1,9 @@
-import test_tabs { css, open_tab, role }
+import test_tabs { BrowserTab, css, open_tab, role }
 import ../album { Roll }
 import ../family/camera
 import ./odd_roll { OddRoll }
 import ./tab_steps {
-  days_of, headline, his_answers, his_photos, last_lane, open_and_press, open_first_picture,
+  days_of, headline, his_answers, his_photos, lanes, last_lane, open_and_press, open_first_picture,
   open_with_his_memory, press_each, tally,
 }
 
@@ -42,13 +42,62 @@ test "either of two seasons will do, and each can be taken back alone" {
   expect headline(tab) == "{autumn.with_commas()} photos could be the one"
 }
 
-test "either of two places will do" {
-  tab = open_with_his_memory()
-  for place in ["Fox Wood", "Old Town"] {
+test "seasons read in the year's order, and their lane goes with the last of them" {
+  set_time_limit(120s)
+  tab = open_and_press(["Autumn", "Maya: not sure", "Spring", "Winter"])
+  expect lanes(tab) == ["in winter, spring or autumn", "3,890 left", "with Maya", "2,019 left"]
+  press_each(tab, ["Autumn", "Spring", "Winter"])
+  expect lanes(tab) == ["with Maya", "2,981 left"]
+  tab.click("Summer")
+  expect lanes(tab) == ["with Maya", "2,981 left", "in summer", "976 left"]
+}
+
+test "each answer reads in the order offered, in the lane where it was first given" {
+  set_time_limit(120s)
+  tab = open_and_press(["Evening", "outdoors", "4 in it", "a tent"])
+  press_each(tab, ["Summer", "Morning", "2 in it", "a picnic"])
+  expect tab.texts(css(".phrase")) == [
+    "in the morning or evening",
+    "outdoors",
+    "with 2 or 4 in it",
+    "with a picnic or a tent",
+    "in summer",
+  ]
+
+  expect tab.texts(css(".lane .left"))
+    == ["2,109 left", "1,753 left", "808 left", "82 left", "77 left"]
+}
+
+fn add_places(tab: BrowserTab, places: [Text]) {
+  for place in places {
     tab.type("Places", place[..3])
     tab.click(role(:option, place))
   }
+}
 
+test "places read in the order that they were picked" {
+  set_time_limit(120s)
+  tab = open_tab("/")
+  add_places(tab, ["Gull Bay", "Old Town"])
+  expect lanes(tab) == ["at Gull Bay or in Old Town", "1,055 left"]
+  tab.reload()
+  expect lanes(tab) == ["at Gull Bay or in Old Town", "1,055 left"]
+  tab.click("Forget at Gull Bay or in Old Town")
+  add_places(tab, ["Old Town", "Gull Bay"])
+  expect lanes(tab) == ["in Old Town or at Gull Bay", "1,055 left"]
+}
+
+test "taking back the last place takes its lane" with Roll = OddRoll {} {
+  tab = open_tab("/")
+  add_places(tab, ["Rose's farm"])
+  expect lanes(tab) == ["at Rose's farm", "1 left"]
+  tab.press_in("Places", "backspace")
+  expect lanes(tab).is_empty()
+}
+
+test "either of two places will do" {
+  tab = open_with_his_memory()
+  add_places(tab, ["Fox Wood", "Old Town"])
   expected = his_photos().count(photo => photo.place is :woods | :town)
   expect headline(tab) == "{expected} photos could be the one"
 }

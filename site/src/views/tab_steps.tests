@@ -39,6 +39,9 @@ pub fn headline(tab: BrowserTab) -> Text { tab.texts(css("#headline")).join("") 
 
 pub fn tally(tab: BrowserTab) -> Text { tab.texts(css("#tally")).join("") }
 
+// Each lane's phrase, and then its count.
+pub fn lanes(tab: BrowserTab) -> List<Text> { tab.texts(css(".lane :is(.phrase, .left)")) }
+
 // The last lane's phrase and count.
 pub fn last_lane(tab: BrowserTab) -> List<Text> {
   tab.texts(css(".lane:last-child :is(.phrase, .left)"))
