@@ -28,10 +28,9 @@ fn fathers_hunt() -> Hunt {
   }
 }
 
-// A photo with a subject is one that can be told from the others through a blur.
+// A photo with a thing is one that can be told from the others through a blur.
 pub fn begin_another() {
-  choices =
-    album.library.photos.filter(photo => photo.subject != :snapshot and not photo.is_print())
+  choices = album.library.photos.filter(photo => photo.thing != :snapshot and not photo.is_print())
   landmarks = notes.landmarks.map(((occasion, _)) => occasion.id())
   hunt = Hunt.for_photo(choices[Random.below(choices.size)], landmarks, album.library)
   @store.set(Saved { hunt })

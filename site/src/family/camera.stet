@@ -1,7 +1,7 @@
 // Turns the family's diary and shoebox into photo records.
 import random { Rng }
 import ../rules/calendar { hour, minute }
-import ../rules/photos { Person, Photo, Subject }
+import ../rules/photos { Person, Photo, Thing }
 import ../rules/spans { Span }
 import ./diary { Outing }
 import ./shoebox { Envelope }
@@ -26,7 +26,7 @@ fn Camera.photograph(edit self, outing: Outing) {
   var now = calendar.start_of(outing.day) + outing.hour * hour + @rng.below(hour)
   for shot in 0..outing.shots {
     people = if shot == 0 { copy present } else { @pose(present) }
-    subject = if shot == 0 or @rng.chance(0.6) { outing.subject } else { Subject.snapshot }
+    thing = if shot == 0 or @rng.chance(0.6) { outing.thing } else { Thing.snapshot }
     scene = @new_scene()
     frames = if @rng.chance(0.1) { @rng.between(3, 7) } else { 1 }
     for _ in 0..frames {
@@ -37,7 +37,7 @@ fn Camera.photograph(edit self, outing: Outing) {
         taken,
         place: outing.place,
         people,
-        subject,
+        thing,
         seed: scene,
       })
     }
@@ -47,17 +47,10 @@ fn Camera.photograph(edit self, outing: Outing) {
 }
 
 fn Camera.scan(edit self, envelope: Envelope) {
-  Envelope { range, place, subject, people } = envelope
+  Envelope { range, place, thing, people } = envelope
   for _ in 0..@rng.between(3, 6) {
     (posed, scene) = (@pose(people), @new_scene())
-    @roll.push(Photo {
-      id: @roll.size + 1,
-      taken: range,
-      place,
-      people: posed,
-      subject,
-      seed: scene,
-    })
+    @roll.push(Photo { id: @roll.size + 1, taken: range, place, people: posed, thing, seed: scene })
   }
 }
 

@@ -1,11 +1,11 @@
 // The envelopes of prints that were scanned, each with no more than a guess at its date.
 import ../rules/calendar
-import ../rules/photos { Person, Subject }
+import ../rules/photos { Person, Thing }
 import ../rules/places { Place }
 import ../rules/spans { Span }
 import ./story { date }
 
-pub data Envelope { range: Span, place: Place, subject: Subject, people: List<Person> }
+pub data Envelope { range: Span, place: Place, thing: Thing, people: List<Person> }
 
 pub fn envelopes() -> List<Envelope> {
   [
@@ -27,8 +27,8 @@ pub fn envelopes() -> List<Envelope> {
   ]
 }
 
-fn envelope(range: Span, place: Place, subject: Subject, people: [Person]) -> Envelope {
-  Envelope { range, place, subject, people }
+fn envelope(range: Span, place: Place, thing: Thing, people: [Person]) -> Envelope {
+  Envelope { range, place, thing, people }
 }
 
 fn years(first: Int, last: Int) -> Span { calendar.days(date(first, 1, 1), date(last, 12, 31)) }

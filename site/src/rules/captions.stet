@@ -2,7 +2,7 @@
 import time { Date }
 import ./calendar
 import ./library { Occasion }
-import ./photos { Photo, Subject }
+import ./photos { Photo, Thing }
 import ./spans { Span }
 
 const weekdays: List<Text> = [
@@ -61,5 +61,5 @@ pub fn occasion_title(occasion: Occasion) -> Text {
   cover = occasion.cover()
   if occasion.is_prints() { return "Prints taken {cover.place.at}" }
   weekday = weekdays[calendar.date_of(cover.taken.first).weekday() - 1]
-  "{if cover.subject == :snapshot { weekday[..] } else { cover.subject.label }} {cover.place.at}"
+  "{if cover.thing == :snapshot { weekday[..] } else { cover.thing.title }} {cover.place.at}"
 }

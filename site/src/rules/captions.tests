@@ -14,9 +14,9 @@ expect photo_label(shot(1, "2018-02-03 09:05:07", :woods, [:ana, :maya, :theo]))
 expect photo_label(scan(1, "2015-01-01", "2017-12-31", :town, [:joe]))
   == "Joe in Old Town, About 2015–2017"
 
-test "an occasion is titled by its most telling subject, or else by its day" {
+test "an occasion is titled by its most telling thing, or else by its day" {
   plain = shot(1, "2018-02-03 09:00:00", :woods)
-  snowy = Photo { ..shot(2, "2018-02-03 10:00:00", :woods), subject: :snowman }
+  snowy = Photo { ..shot(2, "2018-02-03 10:00:00", :woods), thing: :snowman }
   expect occasion_title(library.Library([plain]).occasions[0]) == "Saturday in Fox Wood"
   expect occasion_title(library.Library([plain, snowy]).occasions[0]) == "Snowman in Fox Wood"
 }

@@ -2,7 +2,7 @@
 import ./library { Library }
 import ./memories { Memory, Topic }
 import ./notebook { Notebook }
-import ./photos { Headcount, Photo, Subject }
+import ./photos { Headcount, Photo, Thing }
 import ./places { Setting }
 import ./search { Search, could_be }
 
@@ -12,9 +12,9 @@ pub table Question | title: Str               | topic: Topic {
   setting          | "Indoors or outdoors?"   | :setting
 }
 
-pub type Choice = thing(Subject) | headcount(Headcount) | setting(Setting)
+pub type Choice = thing(Thing) | headcount(Headcount) | setting(Setting)
 
-const things_offered: List<Subject> = Subject.all.filter(it => it != :snapshot) + [:snapshot]
+const things_offered: List<Thing> = Thing.all.filter(it => it != :snapshot) + [:snapshot]
 
 pub fn Question.choices(self) -> List<Choice> {
   claim every choice: Choice {

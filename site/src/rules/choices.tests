@@ -32,7 +32,7 @@ test "pressing a choice again takes it back, and the last one takes the memory" 
 }
 
 // A small world, in which photos often share a thing, and dates fall at the ends of seasons.
-table Toy | subject: Subject {
+table Toy | thing: Thing {
   plain   | :snapshot
   sled    | :sled
   tent    | :tent
@@ -53,7 +53,7 @@ fn library_of(shots: Shots, drift: Hours = 0) -> Library {
       taken: Span { first: now, last: now + shot.vagueness.seconds },
       place: if shot.is_inside { :house } else { :garden },
       people: Person.all[8 - shot.crowd..],
-      subject: shot.toy.subject,
+      thing: shot.toy.thing,
     })
   }
 
@@ -92,14 +92,14 @@ fn Said.fits_an_hour_of(self, span: Span) -> Bool {
 fn Said.leaves(self, library: Library) -> List<Photo> {
   library.photos.filter(photo => {
     @fits_an_hour_of(photo.taken)
-      and (@toys.is_empty() or @toys.any(toy => toy.subject == photo.subject))
+      and (@toys.is_empty() or @toys.any(toy => toy.thing == photo.thing))
       and (@crowds.is_empty() or @crowds.any(crowd => min(crowd, 5) == min(photo.people.size, 5)))
       and (@is_inside is none or @is_inside == (photo.place == :house))
   })
 }
 
 fn Said.memories(self) -> List<Memory> {
-  var presses = @toys.map(toy => Choice.thing(toy.subject))
+  var presses = @toys.map(toy => Choice.thing(toy.thing))
   presses += @crowds.map(crowd => Choice.headcount(Headcount.all[min(crowd, 5) - 1]))
   if @is_inside is some(is_in) {
     presses.push(:setting(if is_in { :indoors } else { :outdoors }))
@@ -125,7 +125,7 @@ test "the photos left and every count agree with the model" (
   things = Question.things.offers(memories, library)
   for toy in Toy.all {
     count = Said { ..said, toys: [toy] }.leaves(library).size
-    expect things.has(Offer { choice: :thing(toy.subject), count })
+    expect things.has(Offer { choice: :thing(toy.thing), count })
   }
 
   expect things.sum(offer => offer.count) == Said { ..said, toys: [] }.leaves(library).size
@@ -139,7 +139,7 @@ test "the dates that things leave agree with the model" (shots: Shots, toys: Lis
   library = library_of(shots)
   var expected = Set<Instant>()
   for toy in Set.of(toys) {
-    days = library.photos.filter(it => it.subject == toy.subject).flat_map(it => each_day(it.taken))
+    days = library.photos.filter(it => it.thing == toy.thing).flat_map(it => each_day(it.taken))
     (first, last) = (days.min() else 0, days.max() else 0)
     seasons = Set.of(days.map(calendar.season_of))
     for t in each_day(library.span) {
@@ -149,6 +149,6 @@ test "the dates that things leave agree with the model" (shots: Shots, toys: Lis
     }
   }
 
-  dates = Memory.things(toys.map(toy => toy.subject)).dates(library)
+  dates = Memory.things(toys.map(toy => toy.thing)).dates(library)
   for t in each_day(library.span) { expect covers(dates, t) == expected.has(t) }
 }

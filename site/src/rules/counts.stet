@@ -24,7 +24,7 @@ pub proof fn count_is_what_answering_leaves(
 
 spec fn true_choice(question: Question, photo: Photo) -> Choice? {
   match question {
-    :things => :thing(photo.subject)
+    :things => :thing(photo.thing)
     :headcounts => :headcount(try photo.headcount())
     :setting => :setting(photo.place.setting())
   }

@@ -1,7 +1,7 @@
 // The photos, grouped. Other files can only read a Library, so nothing can regroup one.
 import ./calendar
 import ./grouping { are_parted_by_gaps, has_no_gap, is_in_roll_order }
-import ./photos { Photo, Subject, extent }
+import ./photos { Photo, Thing, extent }
 import ./spans { Instant, Span, covers }
 import ./things { could_be_seen }
 
@@ -39,9 +39,9 @@ pub fn Occasion.earliest_end(self) -> Instant {
   @photos.map(photo => photo.taken.first).max() else panic("an occasion has photos")
 }
 
-// The first photo of the subject that says the most about the day.
+// The first photo of the thing that says the most about the day.
 pub fn Occasion.cover(self) -> read Photo {
-  @photos.min_by(photo => -Int(photo.subject)) else panic("an occasion has photos")
+  @photos.min_by(photo => -Int(photo.thing)) else panic("an occasion has photos")
 }
 
 pub fn Occasion.is_prints(self) -> Bool { @photos[0].is_print() }
@@ -50,7 +50,7 @@ pub type Library {
   pub readonly photos: List<Photo>,
   pub readonly occasions: List<Occasion>,
   pub readonly span: Span,
-  // One press makes many searches, so each subject's dates are worked out just once.
+  // One press makes many searches, so each thing's dates are worked out just once.
   thing_dates: List<List<Span>>,
 }
   // Every photo belongs to exactly one occasion: together they hold it as often as the library
@@ -72,7 +72,7 @@ pub type Library {
   claim every i in 1..@occasions.size {
     @occasions[i - 1].span().middle() <= @occasions[i].span().middle()
   }
-  claim @thing_dates == Subject.all.map(thing => things.dates_of(thing, @photos))
+  claim @thing_dates == Thing.all.map(thing => things.dates_of(thing, @photos))
 
 pub fn Library.new(photos: [Photo]) -> Library {
   require not photos.is_empty()
@@ -91,11 +91,11 @@ pub fn Library.new(photos: [Photo]) -> Library {
 
   occasions.sort_by(occasion => occasion.span().middle())
   prove is_permutation(occasions.map(occasion => occasion.photos), runs)
-  thing_dates = Subject.all.map(thing => things.dates_of(thing, photos))
+  thing_dates = Thing.all.map(thing => things.dates_of(thing, photos))
   Library { photos, occasions, span: extent(photos), thing_dates }
 }
 
-pub fn Library.dates_of(self, thing: Subject) -> [Span] {
+pub fn Library.dates_of(self, thing: Thing) -> [Span] {
   claim every t: Instant { covers(result, t) == could_be_seen(thing, @photos, t) }
 
   @thing_dates[Int(thing)]

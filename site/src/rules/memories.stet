@@ -1,9 +1,9 @@
-// The things that someone may remember about a picture, and the dates that each one leaves.
+// What someone may remember about a picture, and the dates that each one leaves.
 import json { Json }
 import ./calendar { Season, season_of }
 import ./day_parts { DayPart, part_of }
 import ./library { Library, Occasion }
-import ./photos { Headcount, Person, Photo, Subject, extent }
+import ./photos { Headcount, Person, Photo, Thing, extent }
 import ./places { Place, Setting }
 import ./spans { Instant, Span, covers, is_tidy }
 import ./things { could_be_seen }
@@ -22,7 +22,7 @@ pub type Memory =
   | landmark(occasion: Int, side: Side)
   | person(who: Person, is_there: Bool)
   | places(List<Place>)
-  | things(List<Subject>)
+  | things(List<Thing>)
   | headcounts(List<Headcount>)
   | setting(Setting)
   | day_parts(List<DayPart>)
@@ -59,7 +59,7 @@ pub fn Memory.suits(self, photo: Photo) -> Bool {
     :seasons(_) | :landmark(_, _) | :day_parts(_) => true
     :person(who, is_there) => photo.people.has(who) == is_there
     :places(places) => places.has(photo.place)
-    :things(things) => things.has(photo.subject)
+    :things(things) => things.has(photo.thing)
     :headcounts(headcounts) => photo.headcount() is some(headcount) and headcounts.has(headcount)
     :setting(setting) => photo.place.setting() == setting
   }
@@ -135,7 +135,7 @@ pub fn Memory.dates(self, library: Library) -> List<Span> {
   }
 }
 
-fn dates_of_any(things: [Subject], library: Library) -> List<Span> {
+fn dates_of_any(things: [Thing], library: Library) -> List<Span> {
   claim every t: Instant {
     covers(result, t)
       == (library.span.has(t) and any thing in things {

@@ -47,6 +47,10 @@ test "a notebook reads back as it was saved" (memories: List<Memory>) {
   expect json.decode<Notebook>(json.encode(notebook)) == notebook
 }
 
+test "the balloons are still saved as a cradle, which an older page can read" {
+  expect json.encode(Memory.things([:balloons])) == `{"things":["cradle"]}`
+}
+
 test "the seasons, the places, each person and each landmark are separate topics" {
   var notebook = Notebook()
   first_thoughts: List<Memory> = [:seasons([:winter]), :places([:farm]), :person(:ana, true)]

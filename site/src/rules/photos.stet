@@ -1,4 +1,5 @@
 // The record that the library keeps for each picture.
+import json { Json }
 import ./calendar
 import ./places { Place }
 import ./spans { Span }
@@ -15,24 +16,29 @@ pub table Person | label: Str {
 }
 
 // What's in a picture besides its people. The later a row comes, the more it says about the day.
-pub table Subject | label: Str        | thing: Str {
-  snapshot        | "Snapshot"        | "nothing special"
-  ball            | "Kickabout"       | "a ball"
-  picnic          | "Picnic"          | "a picnic"
-  kite            | "Kite flying"     | "a kite"
-  sandcastle      | "Sandcastles"     | "a sandcastle"
-  sled            | "Sledding"        | "a sled"
-  snowman         | "Snowman"         | "a snowman"
-  tent            | "Camping"         | "a tent"
-  pumpkins        | "Pumpkins"        | "pumpkins"
-  fireworks       | "Fireworks"       | "fireworks"
-  cake            | "Birthday cake"   | "a birthday cake"
-  christmas       | "Christmas tree"  | "a Christmas tree"
-  basket          | "Dog basket"      | "a dog basket"
-  cradle          | "New baby"        | "new-baby balloons"
-  boxes           | "Cardboard boxes" | "cardboard boxes"
-  wedding         | "Wedding flowers" | "wedding flowers"
+// An occasion goes by the title, and a choice or a memory by the label.
+pub table Thing | title: Str        | label: Str {
+  snapshot      | "Snapshot"        | "nothing special"
+  ball          | "Kickabout"       | "a ball"
+  picnic        | "Picnic"          | "a picnic"
+  kite          | "Kite flying"     | "a kite"
+  sandcastle    | "Sandcastles"     | "a sandcastle"
+  sled          | "Sledding"        | "a sled"
+  snowman       | "Snowman"         | "a snowman"
+  tent          | "Camping"         | "a tent"
+  pumpkins      | "Pumpkins"        | "pumpkins"
+  fireworks     | "Fireworks"       | "fireworks"
+  cake          | "Birthday cake"   | "a birthday cake"
+  christmas     | "Christmas tree"  | "a Christmas tree"
+  basket        | "Dog basket"      | "a dog basket"
+  balloons      | "New baby"        | "new-baby balloons"
+  boxes         | "Cardboard boxes" | "cardboard boxes"
+  wedding       | "Wedding flowers" | "wedding flowers"
 }
+
+// Saved notebooks hold the rows' names, so a row that's renamed has to keep its old word here. The
+// balloons were once a cradle.
+Thing is Json { balloons as "cradle" }
 
 pub table Headcount | label: Str {
   one               | "1"
@@ -48,7 +54,7 @@ pub data Photo {
   taken: Span,
   place: Place,
   people: List<Person>,
-  subject: Subject = :snapshot,
+  thing: Thing = :snapshot,
   // The scene is drawn from this. The frames of a burst share one.
   seed: u32 = 0,
 }

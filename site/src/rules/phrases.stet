@@ -20,7 +20,7 @@ pub fn phrase(memory: Memory, notebook: Notebook, library: Library) -> Text {
     :person(who, true) => "with {who.label}"
     :person(who, false) => "without {who.label}"
     :places(places) => listed(places.map(place => Text(place.at)), conjunction: "or")
-    :things(things) => "with {listed(things.map(it => Text(it.thing)), conjunction: "or")}"
+    :things(things) => "with {listed(things.map(thing => Text(thing.label)), conjunction: "or")}"
     :headcounts(headcounts) => {
       "with {listed(headcounts.map(headcount => Text(headcount.label)), conjunction: "or")} in it"
     }

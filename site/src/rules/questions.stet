@@ -36,7 +36,7 @@ pub fn about_picture(library: Library, memories: [Memory], passed: [Question]) -
 }
 
 // Either answer has to leave some of the likely photos. Of the occasions that split them fairly, a
-// named landmark is the easiest to answer about, and then one with a memorable subject.
+// named landmark is the easiest to answer about, and then one with a memorable thing.
 pub fn next(library: Library, likely: [Photo], notebook: Notebook, skipped: [Int]) -> Occasion? {
   claim if result is some(asked) {
     not skipped.has(asked.id()) and notebook.memory_of(:landmark(asked.id())) is none
@@ -57,7 +57,7 @@ pub fn next(library: Library, likely: [Photo], notebook: Notebook, skipped: [Int
   candidates.max_by(occasion => {
     side = smaller_side(times, occasion)
     fairness = min(side, times.size / 3)
-    (fairness, notebook.landmarks.has(occasion.id()), Int(occasion.cover().subject), side)
+    (fairness, notebook.landmarks.has(occasion.id()), Int(occasion.cover().thing), side)
   })
 }
 

@@ -3,7 +3,7 @@ import ./calendar { Season, season_of }
 import ./day_parts { DayPart, part_of, reaches }
 import ./library { Library, Occasion }
 import ./memories { Memory, is_on_side }
-import ./photos { Headcount, Person, Photo, Subject }
+import ./photos { Headcount, Person, Photo, Thing }
 import ./places { Place }
 import ./spans { Instant, Span, covers, intersect, is_tidy }
 
@@ -219,8 +219,8 @@ pub proof fn memories_mean_what_they_say(library: Library, photo: Photo) {
 
 pub proof fn answers_about_the_picture_mean_what_they_say(library: Library, photo: Photo) {
   require library.photos.has(photo)
-  claim every things: List<Subject> {
-    is_kept_by(:things(things), photo, library) == things.has(photo.subject)
+  claim every things: List<Thing> {
+    is_kept_by(:things(things), photo, library) == things.has(photo.thing)
   }
 
   claim every headcounts: List<Headcount> {

@@ -84,9 +84,9 @@ test "how many, and indoors or outdoors, leave every date" {
 
 test "a thing goes by the photo itself, and not by its occasion" {
   library = Library([
-    Photo { ..shot(1, "2018-02-03 11:00:00"), subject: :snowman },
+    Photo { ..shot(1, "2018-02-03 11:00:00"), thing: :snowman },
     shot(2, "2018-02-03 11:10:00"),
-    Photo { ..shot(3, "2018-02-03 11:20:00"), subject: :snowman },
+    Photo { ..shot(3, "2018-02-03 11:20:00"), thing: :snowman },
   ])
 
   expect ids(Search(library, [:things([:sled, :snowman])]).photos_in(library)) == [1, 3]

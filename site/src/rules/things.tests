@@ -2,7 +2,7 @@ import ./library { Library }
 import ./memories { Memory }
 import ./samples { at, range, scan, shot }
 
-fn showing(subject: Subject, photo: Photo) -> Photo { Photo { ..photo, subject } }
+fn showing(thing: Thing, photo: Photo) -> Photo { Photo { ..photo, thing } }
 
 fn toy_library() -> Library {
   Library([
@@ -16,7 +16,7 @@ fn toy_library() -> Library {
   ])
 }
 
-fn dates(things: [Subject]) -> List<Span> { Memory.things(things).dates(toy_library()) }
+fn dates(things: [Thing]) -> List<Span> { Memory.things(things).dates(toy_library()) }
 
 test "a thing leaves its seasons from its first photo to its last, even in a year with none" {
   expect dates([:snowman]) == [

@@ -1,12 +1,12 @@
 // A small picture of one thing, drawn as it is in the photos.
-import ../rules/photos { Subject }
+import ../rules/photos { Thing }
 import ./look { Look }
 import ./props { Prop }
 
 const daylight = Look { season: none, light: :bright, seed: 0 }
 const hue = 350.0
 
-pub view Emblem(thing: Subject) {
+pub view Emblem(thing: Thing) {
   (x, y, size) = closeup(thing)
 
   <svg
@@ -26,14 +26,14 @@ pub view Emblem(thing: Subject) {
         hue={hue}
       />
       else => <g transform="translate(-130 -108)">
-        <Prop subject={thing} look={daylight} hue={hue}/>
+        <Prop thing={thing} look={daylight} hue={hue}/>
       </g>
     }
   </svg>
 }
 
 // The middle of the square that holds a thing, and the length of its side.
-table closeup(thing: Subject) -> (Int, Int, Int) {
+table closeup(thing: Thing) -> (Int, Int, Int) {
   :snapshot   => (0, 0, 40)
   :ball       => (-12, 0, 16)
   :picnic     => (0, -6, 38)
@@ -47,7 +47,7 @@ table closeup(thing: Subject) -> (Int, Int, Int) {
   :cake       => (0, -26, 32)
   :christmas  => (0, -34, 80)
   :basket     => (0, -7, 30)
-  :cradle     => (3, -63, 40)
+  :balloons   => (3, -63, 40)
   :boxes      => (0, -25, 58)
   :wedding    => (3, -46, 50)
 }

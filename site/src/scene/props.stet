@@ -1,10 +1,10 @@
 // The things that an outing is about. Each stands on the origin.
-import ../rules/photos { Subject }
+import ../rules/photos { Thing }
 import ./look { Look }
 
-pub view Prop(subject: Subject, look: Look, hue: F64) {
-  <g data-subject={subject.name} transform="translate(130 108)">
-    match subject {
+pub view Prop(thing: Thing, look: Look, hue: F64) {
+  <g data-thing={thing.name} transform="translate(130 108)">
+    match thing {
       :snapshot => {}
       :ball => <Ball height={look.roll(61, 5.0, 40.0)}/>
       :picnic => <Picnic/>
@@ -18,7 +18,7 @@ pub view Prop(subject: Subject, look: Look, hue: F64) {
       :cake => <Balloons hue={hue}/><Cake/>
       :christmas => <ChristmasTree hue={hue}/>
       :basket => <Basket/>
-      :cradle => <Balloons hue={hue}/>
+      :balloons => <Balloons hue={hue}/>
       :boxes => <Boxes/>
       :wedding => <FlowerArch/>
     }

@@ -141,8 +141,7 @@ fn progress(tab: BrowserTab) -> List<Text> {
 
 // With a ball in one photo, there's cause to ask every question.
 fn roll_with_a_ball() -> List<Photo> {
-  odd_photos()
-    .map(photo => Photo { ..photo, subject: if photo.id == 5 { :ball } else { :snapshot } })
+  odd_photos().map(photo => Photo { ..photo, thing: if photo.id == 5 { :ball } else { :snapshot } })
 }
 
 test "on any answer to any question, a double click or tap does what one press does"

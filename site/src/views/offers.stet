@@ -17,7 +17,7 @@ pub view Offers(question: Question, offers: [Offer], on.choose: Choice) {
         on.click={on.choose(offer.choice)}
       >
         match offer.choice {
-          :thing(thing) => <Emblem thing={thing}/><span class="name">{thing.thing}</span>
+          :thing(thing) => <Emblem thing={thing}/><span class="name">{thing.label}</span>
           :headcount(headcount) => <span class="name">
             <Icon name={if headcount == :one { icons.user } else { icons.users }}/>{headcount.label}
           </span>
@@ -33,7 +33,7 @@ pub view Offers(question: Question, offers: [Offer], on.choose: Choice) {
 
 fn label(choice: Choice) -> Text {
   match choice {
-    :thing(thing) => thing.thing
+    :thing(thing) => thing.label
     :headcount(headcount) => "{headcount.label} in it"
     :setting(setting) => setting.name
   }

@@ -108,7 +108,7 @@ test "new-baby balloons keep the photos that a new baby did, even in an older no
   expect lanes(tab) == ["with new-baby balloons", "9 left"]
   expect tab.texts(css(".occasion h3"))
     == ["New baby at the Canal Street flat", "New baby at the Canal Street flat"]
-  expect tab.count(css(".offer[aria-pressed=true] .emblem [data-subject=cradle] ellipse")) == 3
+  expect tab.count(css(".offer[aria-pressed=true] .emblem [data-thing=balloons] ellipse")) == 3
 }
 
 test "outdoors replaces indoors, and can be taken back" {

@@ -2,7 +2,7 @@ import json
 import test_tabs { BrowserTab, css, open_tab, role }
 import ../album { Roll }
 import ../rules/notebook { Notebook }
-import ../rules/photos { Subject }
+import ../rules/photos { Thing }
 import ./odd_roll { OddRoll }
 import ./tab_steps {
   his_answers, his_photos, is_in_window, open_and_press, open_with_saved, press_each,
@@ -115,7 +115,7 @@ test "an Undo message is clear of the button that opens the sheet, and of the sh
 test "a way out that lists many things fits across the window" with test_tabs, Roll = OddRoll {} {
   set_time_limit(120s)
   var notebook = Notebook()
-  notebook.remember(:things(Subject.all[1..]))
+  notebook.remember(:things(Thing.all[1..]))
   tab = open_with_saved(json.encode(notebook))
   for width in [320, 1400] {
     tab.resize(width, 800)

@@ -22,7 +22,7 @@ test "a filtered occasion opens whole, with its bursts unfolded and the rest dim
   expect tab.texts(css(".reason")) == ["This wasn't taken “with Theo”."]
 }
 
-test "the scene has the people and the subject of its record" {
+test "the scene has the people and the thing of its record" {
   tab = open_with_his_memory()
   open_photo(tab, photos_on("2016-12-18")[0])
   for name in ["dad", "ana", "maya", "theo"] {
@@ -30,7 +30,7 @@ test "the scene has the people and the subject of its record" {
   }
 
   expect tab.count(css(".stage [data-person]")) == 4
-  expect tab.count(css(".stage [data-subject=sled]")) == 1
+  expect tab.count(css(".stage [data-thing=sled]")) == 1
 }
 
 test "the arrow keys go through an occasion, and its neighbors are a click away" {
