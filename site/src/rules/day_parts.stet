@@ -33,7 +33,7 @@ fn DayPart.last_until(self, instant: Instant) -> Int {
 }
 
 // Whether any moment of the span is in one of the parts.
-pub fn reaches(span: Span, parts: [DayPart]) -> Bool {
+pub fn touches_day_parts(span: Span, parts: [DayPart]) -> Bool {
   claim result == (any t: Instant { span.has(t) and parts.has(part_of(t)) })
   claim if span.last - span.first >= day - 1 { result != parts.is_empty() }
 

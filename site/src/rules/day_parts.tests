@@ -30,11 +30,11 @@ test "a year is trimmed at its ends, and stays in one piece" {
   expect trim([year], []).is_empty()
 }
 
-test "one second is enough to reach a part" {
+test "one second is enough to touch a part" {
   night = between("2014-06-01 17:00:00", "2014-06-02 04:59:59")
-  expect not reaches(night, [:morning, :afternoon])
-  expect reaches(Span { ..night, last: night.last + 1 }, [:morning])
-  expect reaches(Span { ..night, first: night.first - 1 }, [:afternoon])
+  expect not touches_day_parts(night, [:morning, :afternoon])
+  expect touches_day_parts(Span { ..night, last: night.last + 1 }, [:morning])
+  expect touches_day_parts(Span { ..night, first: night.first - 1 }, [:afternoon])
 }
 
 type Hours = Int where 0 <= it <= 50
@@ -49,7 +49,7 @@ test "trimming agrees with going an hour at a time" (
   hourly = hours.map(it => Span { first: it * 3600, last: it * 3600 + 3599 })
   span = Span { first: hourly[0].first, last: hourly[length].last }
   fitting = hourly.filter(it => parts.has(part_of(it.first)))
-  expect reaches(span, parts) != fitting.is_empty()
+  expect touches_day_parts(span, parts) != fitting.is_empty()
   if fitting.is_empty() {
     expect trim([span], parts).is_empty()
   } else {

@@ -1,5 +1,4 @@
 // The photos, grouped. Other files can only read a Library, so nothing can regroup one.
-import ./calendar
 import ./grouping { are_parted_by_gaps, has_no_gap, is_in_roll_order }
 import ./photos { Photo, Thing, extent }
 import ./spans { Instant, Span, covers }
@@ -25,9 +24,6 @@ fn Occasion.new(photos: [Photo]) -> Occasion {
 pub fn Occasion.id(self) -> Int { @photos[0].id }
 
 pub fn Occasion.span(self) -> Span { extent(@photos) }
-
-// The year at its middle, though some of its photos may be from another.
-pub fn Occasion.year(self) -> Int { calendar.date_of(@span().middle()).year }
 
 // By this time the occasion had surely begun, even if its dates are vague.
 pub fn Occasion.latest_start(self) -> Instant {

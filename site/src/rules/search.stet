@@ -1,6 +1,6 @@
 // Narrowing the library by several memories at once.
 import ./calendar { Season, season_of }
-import ./day_parts { DayPart, part_of, reaches }
+import ./day_parts { DayPart, part_of, touches_day_parts }
 import ./library { Library, Occasion }
 import ./memories { Memory, is_on_side }
 import ./photos { Headcount, Person, Photo, Thing }
@@ -100,7 +100,7 @@ pub fn Search.keeps(self, photo: Photo) -> Bool {
 // A print could be from any hour of the dates that the other memories leave it.
 fn Search.fits_time_of_day(self, photo: Photo) -> Bool {
   if not photo.is_print() { return @day_parts.has(part_of(photo.taken.first)) }
-  intersect([photo.taken], @dates).any(span => reaches(span, @day_parts))
+  intersect([photo.taken], @dates).any(span => touches_day_parts(span, @day_parts))
 }
 
 pub fn is_kept_by(memory: Memory, photo: Photo, library: Library) -> Bool {
@@ -250,7 +250,7 @@ pub proof fn times_of_day_mean_what_they_say(library: Library, photo: Photo, par
   }
 
   prove if photo.taken.last - photo.taken.first >= 86_399 and not parts.is_empty() {
-    reaches(photo.taken, parts)
+    touches_day_parts(photo.taken, parts)
   }
 }
 

@@ -22,11 +22,11 @@ pub fn dates_of(thing: Thing, photos: [Photo]) -> List<Span> {
 
   showing = photos.filter(photo => photo.thing == thing)
   if showing.is_empty() { return [] }
-  seasons = Season.all.filter(season => showing.any(photo => reaches(photo, season)))
+  seasons = Season.all.filter(season => showing.any(photo => touches_season(photo, season)))
   calendar.in_seasons(extent(showing), seasons)
 }
 
-fn reaches(photo: Photo, season: Season) -> Bool {
+fn touches_season(photo: Photo, season: Season) -> Bool {
   claim result == could_be_from(photo, season)
 
   not calendar.in_seasons(photo.taken, [season]).is_empty()

@@ -17,13 +17,15 @@ pub fn find(library: Library) -> List<TurningPoint> {
 
     if occasion.id() == largest {
       points.push(TurningPoint { occasion, reason: "A much-photographed day" })
-    } else if news.first() is some(feature) and occasion.year() > dated[0].year() {
+    } else if news.first() is some(feature) and middle_year(occasion) > middle_year(dated[0]) {
       points.push(TurningPoint { occasion, reason: "First dated photos {feature}" })
     }
   }
 
   points
 }
+
+fn middle_year(occasion: Occasion) -> Int { calendar.date_of(occasion.span().middle()).year }
 
 fn lasts_a_day(occasion: Occasion) -> Bool {
   occasion.span().last - occasion.span().first < calendar.day

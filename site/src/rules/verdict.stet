@@ -1,5 +1,5 @@
 // Why a photo is in the results, or why it isn't.
-import ./day_parts { DayPart, part_of, reaches }
+import ./day_parts { DayPart, part_of, touches_day_parts }
 import ./library { Library }
 import ./memories { Memory }
 import ./photos { Photo }
@@ -71,7 +71,7 @@ pub fn judge(photo: Photo, memories: [Memory], library: Library) -> Verdict {
     }
 
     other_times = DayPart.all.filter(time => not times.has(time))
-    is_whole = parts == [photo.taken] and not reaches(photo.taken, other_times)
+    is_whole = parts == [photo.taken] and not touches_day_parts(photo.taken, other_times)
     return if is_whole { :fits } else { :could_fit(parts, times) }
   }
 
