@@ -12,7 +12,7 @@ pub proof fn count_is_what_answering_leaves(
   answer: Memory,
   all: [Memory],
 ) {
-  require answer is :things(_) | :headcounts(_) | :setting(_)
+  require answer.is_about_picture()
   require every memory: Memory { all.has(memory) == (memory == answer or others.has(memory)) }
   claim library.photos.count(photo => could_be(photo, all, library))
     == count_with(answer, others, library)

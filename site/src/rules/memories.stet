@@ -1,4 +1,14 @@
 // What someone may remember about a picture, and the dates that each one leaves.
+//
+// Two methods decide whether a photo fits a memory, and it has to pass both:
+// - `suits` looks at what's in the photo and where it was taken, and never at its date.
+// - `allows` looks at a moment, and only a season, a landmark or a time of day can refuse one.
+//
+// Three say which dates are still possible, for the timeline and for naming contradictions:
+// - `leaves` is the rule. It's `allows`, kept to the library's dates, plus what the photos tell:
+//   "with Biscuit" allows any moment, but leaves only those from his first photo to his last.
+// - `dates` and `leaves_part` are how the code works that out. A moment is left exactly when it's
+//   in the spans of the first, and at a time of day that the second accepts.
 import json { Json }
 import ./calendar { Season, season_of }
 import ./day_parts { DayPart, part_of }
@@ -51,6 +61,11 @@ pub fn Memory.topic(self) -> Topic {
     :setting(_) => :setting
     :day_parts(_) => :day_parts
   }
+}
+
+// Whether it answers a question about the picture: things, how many, or indoors or outdoors.
+pub spec fn Memory.is_about_picture(self) -> Bool {
+  self is :things(_) | :headcounts(_) | :setting(_)
 }
 
 // Whether the memory agrees with what's in the photo, whenever it was taken.

@@ -1,3 +1,4 @@
+import ./photos { Person }
 import ./samples { ids, range, scan, shot, small_library, the_dog, the_move }
 
 fn found(memories: [Memory]) -> List<Int> {
