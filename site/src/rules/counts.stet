@@ -1,9 +1,10 @@
 // Proofs that the choices' counts agree with the headline.
-import ./choices { Choice, Question, apart_from, count_with }
+import ./choices { Choice }
 import ./library { Library }
 import ./memories { Memory }
 import ./notebook { Notebook }
 import ./photos { Photo }
+import ./picture_questions { PictureQuestion, apart_from, count_with }
 import ./search { Search, could_be }
 
 pub proof fn count_is_what_answering_leaves(
@@ -22,7 +23,7 @@ pub proof fn count_is_what_answering_leaves(
   }
 }
 
-spec fn true_choice(question: Question, photo: Photo) -> Choice? {
+spec fn true_choice(question: PictureQuestion, photo: Photo) -> Choice? {
   match question {
     :things => :thing(photo.thing)
     :headcounts => :headcount(try photo.headcount())
@@ -30,13 +31,13 @@ spec fn true_choice(question: Question, photo: Photo) -> Choice? {
   }
 }
 
-proof fn only_true_choice_suits(question: Question, photo: Photo) {
+proof fn only_true_choice_suits(question: PictureQuestion, photo: Photo) {
   claim every choice in question.choices() {
     choice.alone().suits(photo) == (true_choice(question, photo) == choice)
   }
 }
 
-pub proof fn photo_suits_just_one_choice(question: Question, photo: Photo) {
+pub proof fn photo_suits_just_one_choice(question: PictureQuestion, photo: Photo) {
   require question != :headcounts or not photo.people.is_empty()
   claim question.choices().count(choice => choice.alone().suits(photo)) == 1
 
@@ -46,7 +47,7 @@ pub proof fn photo_suits_just_one_choice(question: Question, photo: Photo) {
 
 proof fn photo_suits_answer_by_one_choice(
   notebook: Notebook,
-  question: Question,
+  question: PictureQuestion,
   answer: Memory,
   photo: Photo,
 ) {
@@ -63,7 +64,7 @@ proof fn photo_suits_answer_by_one_choice(
 pub proof fn chosen_counts_add_up(
   library: Library,
   notebook: Notebook,
-  question: Question,
+  question: PictureQuestion,
   answer: Memory,
 ) {
   require notebook.memories.has(answer) and answer.topic() == question.topic

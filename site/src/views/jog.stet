@@ -6,11 +6,12 @@ import ../album
 import ../browsing
 import ../notes
 import ../results
+import ../rules/before_or_after
 import ../rules/captions
-import ../rules/choices { Choice, Question }
+import ../rules/choices { Choice }
 import ../rules/library { Occasion }
 import ../rules/memories { Side }
-import ../rules/questions
+import ../rules/picture_questions { PictureQuestion }
 import ../scene/scene { Scene }
 import ./offers { Offers }
 import ./viewer
@@ -32,10 +33,10 @@ fn drop_if_second_half(click: browser.PointerEvent) {
 }
 
 pub view Jog(on.close) {
-  var passed: List<Question> = []
+  var passed: List<PictureQuestion> = []
   var skipped: List<Int> = []
-  live about_picture = questions.about_picture(album.library, notes.remembered, @passed)
-  live asked = questions.next(album.library, results.likely, notes.book, @skipped)
+  live about_picture = picture_questions.first_open(album.library, notes.remembered, @passed)
+  live asked = before_or_after.next_occasion(album.library, results.likely, notes.book, @skipped)
 
   // The button that was pressed goes with its question, so the focus moves to the next question.
   fn answer(choice: Choice) {
@@ -43,7 +44,7 @@ pub view Jog(on.close) {
     Window.focus("jog-question")
   }
 
-  fn pass(question: Question) {
+  fn pass(question: PictureQuestion) {
     @passed.push(question)
     Window.focus("jog-question")
   }

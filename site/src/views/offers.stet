@@ -1,10 +1,11 @@
 // A question's choices as buttons, each with the number of photos that it would leave.
 import icons { Icon }
 import ../notes
-import ../rules/choices { Choice, Offer, Question }
+import ../rules/choices { Choice }
+import ../rules/picture_questions { Offer, PictureQuestion }
 import ../scene/emblem { Emblem }
 
-pub view Offers(question: Question, offers: [Offer], on.choose: Choice) {
+pub view Offers(question: PictureQuestion, offers: [Offer], on.choose: Choice) {
   <div class="offers offers-{question.name}" role="group" aria-label={question.title}>
     for offer in offers {
       photos = offer.count.with_noun("photo", "photos")

@@ -8,7 +8,7 @@ import ./tab_steps {
 
 with test_tabs
 
-fn counts(tab: BrowserTab, question: Question) -> List<Text> {
+fn counts(tab: BrowserTab, question: PictureQuestion) -> List<Text> {
   tab.texts(css("aside .offers-{question.name} small"))
 }
 

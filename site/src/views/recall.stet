@@ -6,9 +6,9 @@ import widgets/combobox { MultiSelect, Option }
 import ../album
 import ../notes
 import ../rules/calendar { Season }
-import ../rules/choices { Question }
 import ../rules/day_parts { DayPart }
 import ../rules/photos { Person }
+import ../rules/picture_questions { PictureQuestion }
 import ../rules/places { Place }
 import ../scene/scene { Portrait }
 import ./landmarks { Landmarks }
@@ -24,7 +24,7 @@ pub view Recall(takes_focus: Bool = false) {
     </div>
     <small class="muted">"Press once for in the picture, twice for not in it."</small>
   </section>
-  for question in Question.all {
+  for question in PictureQuestion.all {
     <section>
       <h2>{question.title}</h2>
       <Offers

@@ -6,10 +6,10 @@ test "true answers close in on any photo within a dozen questions" {
   library = Library(camera.all_photos())
   wanted = library.photos[each(0, 1234, 2900, 4321, 5697)]
   var notebook = Notebook(), likely = copy library.photos
-  while next(library, likely, notebook, []) is some(asked) {
-    if asked.photos.has(wanted) { return }
-    is_earlier = wanted.taken.first < asked.span().first
-    notebook.remember(:landmark(asked.id(), if is_earlier { :before } else { :after }))
+  while next_occasion(library, likely, notebook, []) is some(occasion) {
+    if occasion.photos.has(wanted) { return }
+    is_earlier = wanted.taken.first < occasion.span().first
+    notebook.remember(:landmark(occasion.id(), if is_earlier { :before } else { :after }))
     search = Search(library, notebook.memories)
     likely.retain(photo => search.keeps(photo))
     expect likely.has(wanted) and notebook.memories.size <= 12
@@ -18,11 +18,11 @@ test "true answers close in on any photo within a dozen questions" {
   expect likely.size < 60
 }
 
-test "an occasion that was skipped isn't asked about again" {
+test "an occasion that was passed isn't asked about again" {
   library = small_library()
-  expect next(library, library.photos, Notebook(), [])?.id() == 5
-  expect next(library, library.photos, Notebook(), [4, 5, 6, 7])?.id() == the_move
-  expect next(library, [], Notebook(), []) is none
+  expect next_occasion(library, library.photos, Notebook(), [])?.id() == 5
+  expect next_occasion(library, library.photos, Notebook(), [4, 5, 6, 7])?.id() == the_move
+  expect next_occasion(library, [], Notebook(), []) is none
 }
 
 test "a landmark is preferred, if it splits the photos fairly" {
@@ -30,5 +30,5 @@ test "a landmark is preferred, if it splits the photos fairly" {
   var notebook = Notebook()
   notebook.name(the_move, "the move")
   notebook.name(6, "the beach")
-  expect next(library, library.photos, notebook, [])?.id() == 6
+  expect next_occasion(library, library.photos, notebook, [])?.id() == 6
 }
