@@ -10,6 +10,7 @@ import ./rules/memories { Memory, Topic }
 import ./rules/notebook { Notebook }
 import ./rules/photos { Photo }
 import ./rules/phrases
+import ./rules/places { Place }
 
 const storage_key = "notebook"
 
@@ -50,6 +51,8 @@ pub fn remember(memory: Memory) { change_memories(it => it.remember(memory)) }
 pub fn forget(topic: Topic) { change_memories(it => it.forget(topic)) }
 
 pub fn toggle_choice(choice: Choice) { change_memories(it => choices.toggle(edit it, choice)) }
+
+pub fn pick_places(places: [Place]) { change_memories(it => choices.pick_places(edit it, places)) }
 
 fn change_memories(change: pure fn(edit Notebook)) {
   @store.change(change)

@@ -1,16 +1,25 @@
 // The choices that answer a question, and what pressing one does.
+import ./calendar { Season }
+import ./day_parts { DayPart }
 import ./memories { Memory }
 import ./notebook { Notebook }
 import ./photos { Headcount, Thing }
-import ./places { Setting }
+import ./places { Place, Setting }
 
-pub type Choice = thing(Thing) | headcount(Headcount) | setting(Setting)
+pub type Choice =
+  | season(Season)
+  | day_part(DayPart)
+  | thing(Thing)
+  | headcount(Headcount)
+  | setting(Setting)
 
 pub const things_offered: List<Thing> = Thing.all.filter(it => it != :snapshot) + [:snapshot]
 
 // The memory that a choice makes when it's the only answer to its question.
 pub fn Choice.alone(self) -> Memory {
   match self {
+    :season(season) => :seasons([season])
+    :day_part(part) => :day_parts([part])
     :thing(thing) => :things([thing])
     :headcount(headcount) => :headcounts([headcount])
     :setting(setting) => :setting(setting)
@@ -19,6 +28,8 @@ pub fn Choice.alone(self) -> Memory {
 
 fn Choice.is_part_of(self, memory: Memory) -> Bool {
   match self {
+    :season(season) => memory is :seasons(seasons) and seasons.has(season)
+    :day_part(part) => memory is :day_parts(parts) and parts.has(part)
     :thing(thing) => memory is :things(things) and things.has(thing)
     :headcount(headcount) => memory is :headcounts(headcounts) and headcounts.has(headcount)
     :setting(setting) => memory == :setting(setting)
@@ -40,25 +51,42 @@ pub fn toggle(edit notebook: Notebook, pressed: Choice) {
   claim identical(notebook.landmarks, old notebook.landmarks)
   claim identical(notebook.collection, old notebook.collection)
 
-  if answer_after(pressed, notebook.memories) is some(answer) {
-    notebook.remember(answer)
+  if pressed is :setting(_) and pressed.is_chosen(notebook.memories) {
+    notebook.forget(:setting)
   } else {
-    notebook.forget(pressed.alone().topic())
+    give(edit notebook, answer_after(pressed, notebook.memories))
   }
 }
 
-// An answer lists its choices in the order offered, and is none once the last is taken back.
-fn answer_after(pressed: Choice, memories: [Memory]) -> Memory? {
+// Places aren't choices, since they keep the order that they were picked in.
+pub fn pick_places(edit notebook: Notebook, places: [Place]) {
+  give(edit notebook, :places(places))
+}
+
+// An answer lists its choices in the order offered. Indoors and outdoors replace each other.
+fn answer_after(pressed: Choice, memories: [Memory]) -> Memory {
   match pressed {
-    :thing(thing) => {
-      things = things_offered.filter(it => Choice.thing(it).is_chosen(memories) != (it == thing))
-      if things.is_empty() { none } else { :things(things) }
+    :season(_) => :seasons(Season.all.filter(it => ends_up_on(:season(it), pressed, memories)))
+    :day_part(_) => {
+      :day_parts(DayPart.all.filter(it => ends_up_on(:day_part(it), pressed, memories)))
     }
-    :headcount(headcount) => {
-      headcounts =
-        Headcount.all.filter(it => Choice.headcount(it).is_chosen(memories) != (it == headcount))
-      if headcounts.is_empty() { none } else { :headcounts(headcounts) }
+    :thing(_) => :things(things_offered.filter(it => ends_up_on(:thing(it), pressed, memories)))
+    :headcount(_) => {
+      :headcounts(Headcount.all.filter(it => ends_up_on(:headcount(it), pressed, memories)))
     }
-    :setting(setting) => if pressed.is_chosen(memories) { none } else { :setting(setting) }
+    :setting(setting) => :setting(setting)
+  }
+}
+
+fn ends_up_on(choice: Choice, pressed: Choice, memories: [Memory]) -> Bool {
+  choice.is_chosen(memories) != (choice == pressed)
+}
+
+// An answer that lists nothing would rule out every photo, so its question is left unanswered.
+fn give(edit notebook: Notebook, answer: Memory) {
+  if answer is :seasons([]) | :day_parts([]) | :things([]) | :headcounts([]) | :places([]) {
+    notebook.forget(answer.topic())
+  } else {
+    notebook.remember(answer)
   }
 }

@@ -25,6 +25,7 @@ pub view Offers(question: PictureQuestion, offers: [Offer], on.choose: Choice) {
           :setting(setting) => <span class="name">
             <Icon name={if setting == :indoors { icons.sofa } else { icons.trees }}/>{setting.name}
           </span>
+          :season(_) | :day_part(_) => <span class="name">{label(offer.choice)}</span>
         }
         <small>{photos}</small>
       </button>
@@ -34,6 +35,8 @@ pub view Offers(question: PictureQuestion, offers: [Offer], on.choose: Choice) {
 
 fn label(choice: Choice) -> Text {
   match choice {
+    :season(season) => season.label
+    :day_part(part) => part.label
     :thing(thing) => thing.label
     :headcount(headcount) => "{headcount.label} in it"
     :setting(setting) => setting.name

@@ -6,6 +6,7 @@ import widgets/combobox { MultiSelect, Option }
 import ../album
 import ../notes
 import ../rules/calendar { Season }
+import ../rules/choices { Choice }
 import ../rules/day_parts { DayPart }
 import ../rules/photos { Person }
 import ../rules/picture_questions { PictureQuestion }
@@ -39,25 +40,13 @@ pub view Recall(takes_focus: Bool = false) {
 }
 
 view Seasons(takes_focus: Bool) {
-  live chosen: List<Season> = if notes.book.memory_of(:seasons) is some(:seasons(seasons)) {
-    seasons
-  } else {
-    []
-  }
-
-  fn toggle(season: Season) {
-    seasons = Season.all.filter(other => @chosen.has(other) != (other == season))
-    if seasons.is_empty() { notes.forget(:seasons) } else { notes.remember(:seasons(seasons)) }
-  }
-
   <div class="seasons">
     for season in Season.all {
-      <button
+      <ChoiceButton
+        choice={:season(season)}
         class="season-{season.name}"
-        aria-pressed={@chosen.has(season)}
         data-tip={season.months}
         autofocus={takes_focus and season == Season.all[0]}
-        on.click={toggle(season)}
       >
         match season {
           :winter => <Icon name={icons.snowflake}/>
@@ -66,40 +55,34 @@ view Seasons(takes_focus: Bool) {
           :autumn => <Icon name={icons.leaf}/>
         }
         {season.label}
-      </button>
+      </ChoiceButton>
     }
   </div>
 }
 
 view DayParts() {
-  live chosen: List<DayPart> = if notes.book.memory_of(:day_parts) is some(:day_parts(parts)) {
-    parts
-  } else {
-    []
-  }
-
-  fn toggle(part: DayPart) {
-    parts = DayPart.all.filter(other => @chosen.has(other) != (other == part))
-    if parts.is_empty() { notes.forget(:day_parts) } else { notes.remember(:day_parts(parts)) }
-  }
-
   <div class="day-parts">
     for part in DayPart.all {
-      <button
-        class="part-{part.name}"
-        aria-pressed={@chosen.has(part)}
-        data-tip={part.hours}
-        on.click={toggle(part)}
-      >
+      <ChoiceButton choice={:day_part(part)} class="part-{part.name}" data-tip={part.hours}>
         match part {
           :morning => <Icon name={icons.sunrise}/>
           :afternoon => <Icon name={icons.sun}/>
           :evening => <Icon name={icons.moon}/>
         }
         {part.label}
-      </button>
+      </ChoiceButton>
     }
   </div>
+}
+
+view ChoiceButton(choice: Choice, children: view(), ...button) {
+  <button
+    aria-pressed={choice.is_chosen(notes.remembered)}
+    on.click={notes.toggle_choice(choice)}
+    ...
+  >
+    children()
+  </button>
 }
 
 view PersonButton(person: Person) {
@@ -141,17 +124,12 @@ view Places() {
 
   live offered = Place.all.filter(place => text_search.contains(place.label, unicode.trim(@typed)))
 
-  fn choose(options: [Option]) {
-    places = options.filter_map(option => Place.from_name(option.value))
-    if places.is_empty() { notes.forget(:places) } else { notes.remember(:places(places)) }
-  }
-
   <MultiSelect
     aria-label="Places"
     placeholder="Add a place"
     chosen={@chosen.map(option_for)}
     options={@offered.map(option_for)}
     on.search={@typed = value}
-    on.change={choose(value)}
+    on.change={notes.pick_places(value.filter_map(option => Place.from_name(option.value)))}
   />
 }
