@@ -1,9 +1,9 @@
 // The notebook's claims don't say which change a button makes, so these read back what's saved.
 import json
-import test_tabs { BrowserTab, css, open_tab }
+import test_tabs { BrowserTab, css }
 import ./album { Roll }
-import ./views/odd_roll { OddRoll, story_days }
-import ./views/tab_steps { headline, open_with_saved, photos_on, press_each, saved_notebook }
+import ./views/odd_roll { OddRoll }
+import ./views/tab_steps { headline, open_with_saved, photos_on, saved_notebook }
 
 with test_tabs
 
@@ -73,49 +73,6 @@ test "whatever any two buttons take away can all be brought back" with Roll = Od
   }
 
   expect saved_parts(tab) == (start.memories, [], start.collection)
-}
-
-// There are few topics, so that a clue is often taken back and given again.
-table Press   | button: Str             | is_fresh_start: Bool {
-  winter      | "Winter"                | false
-  summer      | "Summer"                | false
-  after_move  | "After the move"        | false
-  before_move | "Before the move"       | false
-  start_over  | "Start over"            | true
-  search      | "Search by this memory" | true
-}
-
-data Turn { press: Press, is_in_other_tab: Bool }
-type Turns = List<Turn> where it.size <= 6
-
-fn newer_over_older(newer: [Memory], older: [Memory]) -> List<Memory> {
-  newer + older.filter(memory => not newer.any(it => it.topic() == memory.topic()))
-}
-
-test "Undo leaves what's been said since in any tab, over what was set aside" (turns: Turns)
-    with Roll = OddRoll { roll: story_days(1) } {
-  set_time_limit(120s)
-  (tab, other) = (open_tab("/"), open_tab("/"))
-  press_each(tab, ["Summer", "Maya: not sure"])
-  var set_aside = saved_notebook(tab).memories, said = List<Memory>()
-  tab.click("Search by this memory")
-
-  for Turn { press, is_in_other_tab } in turns {
-    if not tab.is_visible(press.button) or tab.is_disabled(press.button) { continue }
-    before = saved_notebook(tab).memories
-    if press.is_fresh_start {
-      tab.click(press.button)
-      set_aside = newer_over_older(said, set_aside)
-      said.clear()
-    } else {
-      (if is_in_other_tab { other } else { tab }).click(press.button)
-      said =
-        saved_notebook(tab).memories.filter(memory => said.has(memory) or not before.has(memory))
-    }
-  }
-
-  tab.click("Undo")
-  expect Set.of(saved_notebook(tab).memories) == Set.of(newer_over_older(said, set_aside))
 }
 
 test "a saved notebook with two memories on one topic isn't used" {

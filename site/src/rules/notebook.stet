@@ -64,25 +64,27 @@ pub fn Notebook.forget_all(edit self) {
   @memories.clear()
 }
 
-// Undoes a fresh start, which had set aside the memories in `earlier`. `clues` are those of the
-// memories that it put in which haven't been touched since.
-pub fn Notebook.bring_back(edit self, earlier: Notebook, clues: [Memory]) {
+// Undoes a fresh start, which had set aside the memories in `earlier`. Of the clues that it put
+// in, only those that haven't been touched since are taken away.
+pub fn Notebook.bring_back(edit self, earlier: Notebook, untouched_clues: [Memory]) {
   // Nothing that has been said since is lost.
-  claim every memory in old @memories { clues.has(memory) or @memories.has(memory) }
+  claim every memory in old @memories { untouched_clues.has(memory) or @memories.has(memory) }
 
   // An earlier memory comes back, unless there has been a second thought about it.
   claim every memory in earlier.memories {
-    @memories.has(memory)
-      or any newer in old @memories { not clues.has(newer) and newer.topic() == memory.topic() }
+    @memories.has(memory) or any newer in old @memories {
+      not untouched_clues.has(newer) and newer.topic() == memory.topic()
+    }
   }
 
   claim every memory in @memories {
-    earlier.memories.has(memory) or ((old @memories).has(memory) and not clues.has(memory))
+    earlier.memories.has(memory)
+      or ((old @memories).has(memory) and not untouched_clues.has(memory))
   }
 
   claim identical(@landmarks, old @landmarks) and identical(@collection, old @collection)
 
-  @memories.retain(memory => not clues.has(memory))
+  @memories.retain(memory => not untouched_clues.has(memory))
   for memory in earlier.memories {
     if @memory_of(memory.topic()) is none { @memories.push(memory) }
   }

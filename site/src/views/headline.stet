@@ -1,5 +1,6 @@
 import icons { Icon }
 import ../album
+import ../fresh_start
 import ../hunting
 import ../notes
 import ../results
@@ -34,7 +35,7 @@ pub view Headline() {
       <button disabled={results.likely.is_empty()} on.click={@is_jogging = true}>
         <Icon name={icons.lightbulb}/>"Jog my memory"
       </button>
-      <button class="ghost" disabled={notes.remembered.is_empty()} on.click={notes.start_from([])}>
+      <button class="ghost" disabled={notes.remembered.is_empty()} on.click={fresh_start.begin([])}>
         <Icon name={icons.rotate_ccw}/>"Start over"
       </button>
     </div>

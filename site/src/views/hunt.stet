@@ -2,6 +2,7 @@
 import icons { Icon }
 import ../album
 import ../browsing
+import ../fresh_start
 import ../hunting
 import ../notes
 import ../rules/captions { listed }
@@ -39,7 +40,7 @@ pub view HuntBanner() {
 
 view Clues(hunt: Hunt) {
   fn search() {
-    notes.start_from(hunt.clues)
+    fresh_start.begin(hunt.clues)
     browsing.open(:likely)
   }
 
