@@ -2,6 +2,7 @@
 import browser
 import icons { Icon }
 import ../album
+import ../collecting
 import ../notes
 import ../results
 import ../rules/captions
@@ -9,12 +10,16 @@ import ../rules/cards
 import ./tile { Tile }
 
 fn download_list() {
-  lines = notes.collected.map(photo => "Photo {photo.id}: {captions.photo_label(photo)}\n")
+  lines = collecting.collected.map(photo => "Photo {photo.id}: {captions.photo_label(photo)}\n")
   Files.download(File([lines.join("")], "collected-photos.txt"))
 }
 
+fn put_all_back() {
+  collecting.put_back(collecting.collected.map(photo => photo.id))
+}
+
 pub view Collection() {
-  if notes.collected.is_empty() {
+  if collecting.collected.is_empty() {
     <div class="empty">
       <Icon name={icons.heart}/>
       <p>"Press the heart on any photo that might be the one, and it will wait for you here."</p>
@@ -24,9 +29,7 @@ pub view Collection() {
 
   <div class="row">
     <button on.click={download_list()}><Icon name={icons.download}/>"Download the list"</button>
-    <button class="ghost" on.click={notes.toggle_collected(notes.collected)}>
-      "Put them all back"
-    </button>
+    <button class="ghost" on.click={put_all_back()}>"Put them all back"</button>
   </div>
   <div class="cards collection" tabindex="-1">
     for card in cards.arrange(album.library, notes.book.collection) key card[0].id {

@@ -4,18 +4,14 @@ import ../notes
 import ../results
 import ../rules/clash
 import ../rules/memories { Memory }
-import ../rules/phrases
-
-pub fn contradiction(named: [Memory]) -> Text {
-  phrases.contradiction(named.map(memory => notes.phrase(memory)))
-}
+import ../wording
 
 pub view DeadEnd() {
   if not results.clashes.is_empty() {
     <section id="dead-end" class="dead-end contradiction" role="alert">
       <h3>"Something here is misremembered"</h3>
       for named in results.clashes key named[0].topic() {
-        <p>{contradiction(named)}</p>
+        <p>{wording.contradiction(named)}</p>
         <WaysOut suspects={named}/>
       }
     </section>
@@ -33,7 +29,7 @@ view WaysOut(suspects: [Memory]) {
     for memory in suspects key memory.topic() {
       <li>
         <button on.click={notes.forget(memory.topic())}>
-          "Let go of “{notes.phrase(memory)}”"
+          "Let go of “{wording.phrase(memory)}”"
         </button>
         <span class="muted">{outcome_of_letting_go(memory)}</span>
       </li>

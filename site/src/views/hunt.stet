@@ -9,6 +9,7 @@ import ../rules/captions { listed }
 import ../rules/hunts { Guess, Hunt }
 import ../rules/photos { Photo }
 import ../scene/scene { Scene }
+import ../wording
 
 pub view HuntBanner() {
   hunt = hunting.current else return
@@ -45,7 +46,7 @@ view Clues(hunt: Hunt) {
   }
 
   <small>"All Dad remembers"</small>
-  <p>"“It was {listed(hunt.clues.map(clue => notes.phrase(clue)))}.”"</p>
+  <p>"“It was {listed(hunt.clues.map(clue => wording.phrase(clue)))}.”"</p>
   <div class="row" tabindex="-1">
     if hunt.clues.all(clue => notes.remembered.has(clue)) {
       <span class="muted">

@@ -1,13 +1,13 @@
 // The list of occasions, a page at a time.
 import icons { Icon }
 import ../browsing
+import ../collecting
 import ../results
 import ../rules/captions
 import ../rules/library { Occasion }
 import ./collect_button { CollectButton }
 import ./naming { NameButton }
 import ./tile { Tile }
-import ../notes
 
 pub view Occasions() {
   <ol class="occasions">
@@ -43,7 +43,7 @@ view OccasionRow(occasion: Occasion) {
           aria-label="Collect the likely photos of {captions.dates(occasion.span())}"
           photos={@kept}
         >
-          if notes.are_collected(@kept) { "Collected" } else { "Collect {@kept.size}" }
+          if collecting.are_collected(@kept) { "Collected" } else { "Collect {@kept.size}" }
         </CollectButton>
       </div>
     </header>

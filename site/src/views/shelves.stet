@@ -1,7 +1,7 @@
 // The tabs under the timeline.
 import widgets/tabs { Panel, Tabs }
 import ../browsing { Shelf }
-import ../notes
+import ../collecting
 import ../results
 import ./collection { Collection }
 import ./occasions { Occasions }
@@ -18,7 +18,7 @@ pub view Shelves() {
     >
       view label(shelf) {
         {shelf.label}
-        if shelf == :collection { " ({notes.collected.size})" }
+        if shelf == :collection { " ({collecting.collected.size})" }
       }
     </Tabs>
     <Panel id="shelves">

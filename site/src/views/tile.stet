@@ -1,4 +1,5 @@
 import icons { Icon }
+import ../collecting
 import ../notes
 import ../rules/captions
 import ../rules/photos { Photo }
@@ -34,7 +35,7 @@ view Heart(top: Photo, frames: [Photo]) {
     aria-label="Collect {captions.photo_label(top)}"
     aria-description={if @is_counted { "{@collected.size} collected" } else { none }}
     aria-pressed={@is_lit}
-    on.click={if @is_lit { notes.put_back(@collected) } else { notes.collect([top.id]) }}
+    on.click={if @is_lit { collecting.put_back(@collected) } else { collecting.collect([top.id]) }}
   >
     <Icon name={icons.heart}/>
     if @is_counted { <span class="count">"{@collected.size}"</span> }

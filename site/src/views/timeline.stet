@@ -7,6 +7,7 @@ import ../results
 import ../rules/flags
 import ../rules/memories { Memory }
 import ../rules/spans { Span }
+import ../wording
 
 pub view Timeline() {
   <section class="timeline" aria-label="Timeline" tabindex="-1">
@@ -99,12 +100,12 @@ view Lane(memory: Memory, left: Int) {
     <div class="caption">
       <button
         class="ghost icon small"
-        aria-label="Forget {notes.phrase(memory)}"
+        aria-label="Forget {wording.phrase(memory)}"
         on.click={notes.forget(memory.topic())}
       >
         <Icon name={icons.x}/>
       </button>
-      <span class="phrase">{notes.phrase(memory)}</span>
+      <span class="phrase">{wording.phrase(memory)}</span>
     </div>
     <svg
       class="track"

@@ -12,8 +12,8 @@ import ../rules/neighbors
 import ../rules/photos { Photo }
 import ../rules/verdict
 import ../scene/scene { Scene }
+import ../wording
 import ./collect_button { CollectButton }
-import ./dead_end
 import ./hunt { GuessButton }
 import ./landmarks { Sides }
 import ./naming { NameButton }
@@ -95,7 +95,7 @@ view Details(photo: Photo, occasion: Occasion) {
     </div>
     if not results.clashes.is_empty() {
       <div id="viewer-clash" role="alert">
-        for named in results.clashes key named[0].topic() { <p>{dead_end.contradiction(named)}</p> }
+        for named in results.clashes key named[0].topic() { <p>{wording.contradiction(named)}</p> }
       </div>
     }
   </div>
@@ -106,11 +106,11 @@ fn reason(photo: Photo) -> Text {
     :fits => "This fits everything you remember."
     :could_fit(parts, times) => {
       dates = listed(parts.map(captions.dates), conjunction: "or")
-      hours = if times == DayPart.all { "" } else { ", {notes.phrase(:day_parts(times))}" }
+      hours = if times == DayPart.all { "" } else { ", {wording.phrase(:day_parts(times))}" }
       "This print fits if it's from {dates}{hours}."
     }
     :ruled_out_by(memories) => {
-      quoted = memories.map(memory => "“{notes.phrase(memory)}”")
+      quoted = memories.map(memory => "“{wording.phrase(memory)}”")
       "This wasn't taken {listed(quoted, conjunction: "or")}."
     }
     :ruled_out_together => "No one date in this print's range fits everything you remember."
