@@ -1,7 +1,8 @@
 // Drives the built site in Chromium, for what a page test can't do: read colors, or deliver a tap late.
 import { spawn } from "node:child_process";
 import { once } from "node:events";
-import { mkdtempSync, readFileSync, existsSync, rmSync } from "node:fs";
+import { mkdtempSync, readFileSync, existsSync } from "node:fs";
+import { rm } from "node:fs/promises";
 import { createServer } from "node:http";
 import { tmpdir } from "node:os";
 import { join } from "node:path";
@@ -33,7 +34,8 @@ export async function withChromium(check) {
     chromium.kill();
     await exited;
     server.close();
-    rmSync(profile, { recursive: true, force: true, maxRetries: 10 });
+    // Chromium's helpers can still be writing here. Unlike rmSync, each retry lists the folder again.
+    await rm(profile, { recursive: true, force: true, maxRetries: 10 });
   }
 }
 
