@@ -26,6 +26,25 @@ test "the father finds his picture" {
   expect tab.is_visible("Maya and Theo in the Alder Road garden, on 3 Feb 2018.")
 }
 
+test "README.md's example runs as shown" {
+  set_time_limit(120s)
+  tab = open_tab("/")
+  for (button, left) in [
+    ("Winter", "1,502"),
+    ("After the move", "867"),
+    ("Before the dog arrived", "264"),
+    ("a snowman", "24"),
+    ("2 in it", "8"),
+  ] {
+    tab.click(button)
+    expect headline(tab) == "{left} photos could be the one"
+  }
+
+  open_first_picture(tab)
+  tab.click("Is this the one, Dad?")
+  expect tab.texts(css(".taken")) == ["3 Feb 2018, 11:14:59"] and tab.is_visible("That's the one!")
+}
+
 test "his reply is for one photo, and he can be asked again about the next" {
   tab = open_and_press(["Search by this memory"])
   open_first_picture(tab)
